@@ -1,0 +1,14 @@
+# Notes
+
+## Open questions about the spec
+- **Is a concession still made if it saves the whole layout nothing?** The spec only says that it gets no breakpoint of its own. We keep to the user's order, so it's made at the next breakpoint, along with the later concession that does save width. A narrow footer that's first in the order collapses when the wide header above it has to, though it would still have had room.
+- **What if the order and fitting disagree?** A translation can make a "short" label longer than the one that it replaces. Following the order blindly would then overflow at widths where something fits, and going back would restore a richer alternative. We put fitting first: a choice passes over an alternative that wouldn't make it narrower, and over one that would keep it from ever reaching its narrowest form.
+
+## Rules that must always hold
+1. Every whole-number width, from 0 up, is in exactly one range.
+2. What I'm told to show fits at every width of its range, unless the range is marked as overflowing.
+3. A width is marked as overflowing only if no combination of my alternatives fits it.
+4. Narrowing never brings back a richer alternative.
+5. A concession that saves no width never gets a breakpoint of its own: the layout switches only when what it's showing stops fitting.
+6. Nothing is given up before its turn in my order, and the order is followed no further than the width demands.
+7. The content that's named for a threshold is what sets it.
