@@ -1,0 +1,17 @@
+// The tree that describes a layout.
+
+import ./staircase { Width }
+
+// Something that can't get narrower than `min_width`, such as a label or a picture.
+pub data Content { name: Text, min_width: Width }
+
+pub type Kind =
+  | content(Content)
+  | row(Width)  // It holds the gap between neighbors.
+  | stack
+
+pub type Component { internal readonly kind: Kind, internal readonly children: List<Component> }
+
+internal fn Component.new(take kind: Kind, take children: List<Component>) -> Component {
+  Component { kind, children }
+}
