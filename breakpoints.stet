@@ -14,6 +14,10 @@ pub type Component = tree.Component
 pub type Content = tree.Content
 pub type Range = spans.Range
 pub type Problem = problem.Problem
+pub type Miscount = problem.Miscount
+
+// One of the forms that a choice can take.
+pub data Alternative { name: Text, component: Component }
 
 // Describes something that can't get narrower than `min_width`, such as a label or a picture.
 pub fn content(name: Str, min_width: Width) -> Component {
@@ -29,11 +33,28 @@ pub fn row(take children: List<Component>, gap: Width = 0) -> Component {
 // Puts components one above another, so that it's as wide as the widest.
 pub fn stack(take children: List<Component>) -> Component { Component.new(:stack, children) }
 
+// Shows one of its alternatives, which go from the richest to the poorest.
+pub fn choice(name: Str, take alternatives: List<Alternative>) -> Component {
+  var names = List<Text>(), children = List<Component>()
+  for each_one in take alternatives {
+    names.push(each_one.name)
+    children.push(each_one.component)
+  }
+
+  Component.new(:choice(name, names), children)
+}
+
+pub fn alternative(name: Str, take component: Component) -> Alternative {
+  Alternative { name, component }
+}
+
 // Says how to arrange one layout at every width. Its `ranges` go from the widest to the narrowest.
 pub type Table { plan: Plan, pub readonly ranges: List<Range> }
 
-pub fn Table.new(layout: Component) -> Table fails Problem {
-  plan = Plan.new(layout, 0)
+// `order` says what to give up first. Each entry names a choice, and lets it go on to its next
+// alternative, so a choice with three alternatives is named twice.
+pub fn Table.new(layout: Component, order: [Text]) -> Table fails Problem {
+  plan = Plan.new(layout, order)
   ranges = spans.ranges_of(plan.stairs)
   Table { plan, ranges }
 }
@@ -41,4 +62,12 @@ pub fn Table.new(layout: Component) -> Table fails Problem {
 // Returns the range that a width is in.
 pub fn Table.range_at(self, width: Width) -> Range {
   @ranges[@ranges.partition_point(range => range.min_width > width)]
+}
+
+// Maps the name of each choice that's on screen at a width to the name of the alternative that it
+// shows, in reading order. A choice inside an alternative that isn't shown has no entry.
+pub fn Table.alternatives_at(self, width: Width) -> Map<Text, Text> {
+  var shown = Map<Text, Text>()
+  @plan.add_alternatives(@plan.stairs.for_width(width).stage, edit shown)
+  shown
 }

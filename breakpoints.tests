@@ -8,27 +8,161 @@ fn overflows_below(needed_width: Width) -> Range {
 
 test "a row adds up its children and gaps, and a stack takes the widest" {
   header = row([content("logo", 120), content("search", 200), content("cart", 40)], gap: 10)
-  expect Table(header).ranges == [fits(380, none), overflows_below(380)]
-  expect Table(stack([header, content("text", 300)])).range_at(999).needed_width == 380
-  expect Table(stack([header, content("text", 500)])).range_at(999).needed_width == 500
+  expect Table(header, []).ranges == [fits(380, none), overflows_below(380)]
+  expect Table(stack([header, content("text", 300)]), []).range_at(999).needed_width == 380
+  expect Table(stack([header, content("text", 500)]), []).range_at(999).needed_width == 500
 }
 
 test "a component with no width gets no gap" {
   empty = each(row([], gap: 7), stack([]), content("spacer", 0))
   layout = row([empty, content("a", 5), empty, content("b", 5), empty], gap: 10)
-  expect Table(layout).range_at(0).needed_width == 20
+  expect Table(layout, []).range_at(0).needed_width == 20
 }
 
-test "a layout with no width never overflows" { expect Table(row([])).ranges == [fits(0, none)] }
+test "a layout with no width never overflows" {
+  expect Table(row([]), []).ranges == [fits(0, none)]
+}
 
 test "a layout fits at exactly its width" {
-  table = Table(content("logo", 120))
+  table = Table(content("logo", 120), [])
   expect table.range_at(each(120, 121, Int.max_value())) == fits(120, none)
   expect table.range_at(each(0, 119)) == overflows_below(120)
 }
 
 test "a row can be as wide as the largest Int, and no wider" {
   halves = [content("a", Int.max_value() - 3), content("b", 1)]
-  expect Table(row(halves, gap: 2)).range_at(0) == overflows_below(Int.max_value())
-  expect Table(row(halves, gap: each(3, 4, Int.max_value()))) fails :too_wide
+  expect Table(row(halves, gap: 2), []).range_at(0) == overflows_below(Int.max_value())
+  expect Table(row(halves, gap: each(3, 4, Int.max_value())), []) fails :too_wide
+}
+
+// A choice between "long" and "short" forms of one piece of content.
+fn label(name: Str, long: Width, short: Width) -> Component {
+  choice(name, [
+    alternative("long", content("long {name}", long)),
+    alternative("short", content("short {name}", short)),
+  ])
+}
+
+// Returns a line for each range, such as "300 a=long b=short".
+fn outline(layout: Component, order: [Text]) -> List<Text> {
+  table = Table(layout, order)
+  table.ranges.map(range => {
+    start: Text = if range.overflows { "overflow" } else { "{range.min_width}" }
+    shown = table.alternatives_at(range.min_width).map((name, picked) => "{name}={picked}")
+    "{start} {shown.join(" ")}"
+  })
+}
+
+test "things are given up in the order that's asked for" {
+  layout = row([label("a", 100, 10), label("b", 200, 20)])
+  expect outline(layout, ["a", "b"])
+    == ["300 a=long b=long", "210 a=short b=long", "30 a=short b=short", "overflow a=short b=short"]
+  expect outline(layout, ["b", "a"])
+    == ["300 a=long b=long", "120 a=long b=short", "30 a=short b=short", "overflow a=short b=short"]
+}
+
+test "the layout switches one unit below the width that it needs" {
+  table = Table(label("a", 100, 10), ["a"])
+  expect table.ranges == [fits(100, none), fits(10, 99), overflows_below(10)]
+  expect table.alternatives_at(each(100, Int.max_value())).get("a") == "long"
+  expect table.alternatives_at(each(99, 10, 9, 0)).get("a") == "short"
+}
+
+test "concessions that only help together share a breakpoint" {
+  layout = stack([label("a", 100, 10), label("b", 100, 20)])
+  expect outline(layout, ["a", "b"])
+    == ["100 a=long b=long", "20 a=short b=short", "overflow a=short b=short"]
+}
+
+test "a concession that saves the layout nothing waits for the next breakpoint, if there is one" {
+  layout = stack([label("header", 800, 400), label("footer", 300, 100)])
+  expect outline(layout, ["footer", "header"]) == [
+    "800 header=long footer=long",
+    "400 header=short footer=short",
+    "overflow header=short footer=short",
+  ]
+  expect outline(layout, ["header", "footer"]) == [
+    "800 header=long footer=long",
+    "400 header=short footer=long",
+    "overflow header=short footer=long",
+  ]
+}
+
+test "a short label that's no shorter in translation is never used" {
+  layout = row([label("a", 100, each(100, 150)), label("b", 200, 50)])
+  expect outline(layout, ["a", "b"])
+    == ["300 a=long b=long", "150 a=long b=short", "overflow a=long b=short"]
+}
+
+test "a wide alternative in the middle is passed over" {
+  search = choice("s", [
+    alternative("field", content("field", 100)),
+    alternative("button", content("button", 120)),
+    alternative("hidden", row([])),
+  ])
+
+  expect outline(search, ["s", "s"]) == ["100 s=field", "0 s=hidden"]
+}
+
+test "a component that's in two alternatives stays as poor as it was" {
+  parts = [content("logo", 100), label("menu", 300, 50)]
+  header = choice("header", [alternative("row", row(parts)), alternative("stack", stack(parts))])
+  expect outline(header, ["menu", "header"]) == [
+    "400 header=row menu=long",
+    "150 header=row menu=short",
+    "100 header=stack menu=short",
+    "overflow header=stack menu=short",
+  ]
+
+  expect outline(header, ["header", "menu"]) == [
+    "400 header=row menu=long",
+    "300 header=stack menu=long",
+    "100 header=stack menu=short",
+    "overflow header=stack menu=short",
+  ]
+}
+
+test "a choice that's off screen isn't listed" {
+  nav = choice("nav", [
+    alternative("bar", label("a", 90, 60)),
+    alternative("icon", content("i", 9)),
+  ])
+  expect outline(nav, ["a", "nav"])
+    == ["90 nav=bar a=long", "60 nav=bar a=short", "9 nav=icon", "overflow nav=icon"]
+}
+
+test "an alternative that would be a dead end is passed over" {
+  // From the list, the only way to fit in 80 would be to go back to the bar.
+  nav = choice("nav", [
+    alternative("bar", label("a", 300, 80)),
+    alternative("list", content("list", 150)),
+  ])
+
+  expect outline(nav, ["nav", "a"])
+    == ["300 nav=bar a=long", "80 nav=bar a=short", "overflow nav=bar a=short"]
+}
+
+test "a poorer alternative is taken once a later concession makes it narrower" {
+  nav = choice("nav", [
+    alternative("bar", content("b", 100)),
+    alternative("list", label("a", 150, 80)),
+  ])
+  expect outline(nav, ["nav", "a"])
+    == ["100 nav=bar", "80 nav=list a=short", "overflow nav=list a=short"]
+}
+
+test "a choice needs an alternative, and a turn for each one but the last" {
+  expect Table(choice("a", []), []) fails :no_alternatives("a")
+  expect outline(choice("a", [alternative("only", row([]))]), []) == ["0 a=only"]
+  expect Table(label("a", 2, 1), []) fails :miscounted(Miscount {
+    choice: "a",
+    expected: 1,
+    found: 0,
+  })
+
+  expect Table(label("a", 2, 1), ["a", "a"]) fails :miscounted(Miscount {
+    expected: 1,
+    found: 2,
+    ..,
+  })
 }

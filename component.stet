@@ -9,6 +9,7 @@ pub type Kind =
   | content(Content)
   | row(Width)  // It holds the gap between neighbors.
   | stack
+  | choice(Text, List<Text>)  // It holds its own name, and the name of each child.
 
 pub type Component { internal readonly kind: Kind, internal readonly children: List<Component> }
 

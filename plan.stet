@@ -1,20 +1,21 @@
 // Works out each component's staircase from those of its children, from the leaves upward.
 
 import ./component { Component, Kind }
-import ./problem { Problem }
+import ./problem { Miscount, Problem }
 import ./staircase { Stage, Staircase, Step, Width }
 
 // A component, with how it narrows.
 pub data Plan { kind: Kind, children: List<Plan>, stairs: Staircase }
 
-pub fn Plan.new(component: Component, last_stage: Stage) -> Plan {
+pub fn Plan.new(component: Component, order: [Text]) -> Plan {
   var children = List<Plan>()
-  for child in component.children { children.push(Plan.new(child, last_stage)) }
+  for child in component.children { children.push(Plan.new(child, order)) }
 
   stairs = match component.kind {
     :content(content) => Staircase.new(content.min_width)
-    :row(gap) => row_stairs(children, gap, last_stage)
-    :stack => stack_stairs(children, last_stage)
+    :row(gap) => row_stairs(children, gap, order.size)
+    :stack => stack_stairs(children, order.size)
+    :choice(name, _) => choice_stairs(name, children, order)
   }
 
   Plan { kind: component.kind, children, stairs }
@@ -57,4 +58,61 @@ fn stack_width(children: [Plan], stage: Stage) -> Width {
   var widest: Width = 0
   for child in children { widest = max(widest, child.width_at(stage)) }
   widest
+}
+
+fn choice_stairs(name: Str, alternatives: [Plan], order: [Text]) -> Staircase {
+  if alternatives.is_empty() { fail Problem.no_alternatives(name) }
+
+  expected = alternatives.size - 1
+  found = order.count(turn => turn == name)
+  if found != expected {
+    fail Problem.miscounted(Miscount { choice: name, expected, found })
+  }
+
+  // A choice never goes back, so going beyond this one would keep it from its narrowest form.
+  furthest = last_narrowest(alternatives, order.size)
+  var stairs = Staircase.new(alternatives[0].width_at(0)), turns: Size = 0
+  for at, turn in order {
+    stage = at + 1
+    if turn == name { turns += 1 }
+    pick = first_narrowest(alternatives, stairs.last().pick, min(turns, furthest), stage)
+    stairs.descend(Step { stage, width: alternatives[pick].width_at(stage), pick })
+  }
+
+  stairs
+}
+
+// Returns the position of the narrowest alternative, and of the poorest if several tie.
+fn last_narrowest(alternatives: [Plan], stage: Stage) -> Size {
+  var best: Size = 0
+  for at, alternative in alternatives {
+    if alternative.width_at(stage) <= alternatives[best].width_at(stage) { best = at }
+  }
+
+  best
+}
+
+// Returns the position of the narrowest alternative in `first..=last`, and of the richest if
+// several tie.
+fn first_narrowest(alternatives: [Plan], first: Size, last: Size, stage: Stage) -> Size {
+  var best = first
+  for at in first + 1..last + 1 {
+    if alternatives[at].width_at(stage) < alternatives[best].width_at(stage) { best = at }
+  }
+
+  best
+}
+
+// Records the alternative that each choice on screen shows at a stage, in reading order.
+pub fn Plan.add_alternatives(self, stage: Stage, edit shown: Map<Text, Text>) {
+  match @kind {
+    :content(_) | :row(_) | :stack => {
+      for child in @children { child.add_alternatives(stage, edit shown) }
+    }
+    :choice(name, alternative_names) => {
+      pick = @stairs.at(stage).pick
+      shown[name] = alternative_names[pick]
+      @children[pick].add_alternatives(stage, edit shown)
+    }
+  }
 }

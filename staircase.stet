@@ -28,3 +28,8 @@ pub fn Staircase.descend(edit self, step: Step) {
 
   if step.width < @last().width { @steps.push(step) }
 }
+
+// Returns the first step that fits in a width, or the last step if none does.
+pub fn Staircase.for_width(self, width: Width) -> Step {
+  @steps[min(@steps.partition_point(step => step.width > width), @steps.size - 1)]
+}
