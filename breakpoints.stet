@@ -4,6 +4,7 @@
 pub module
 
 import ./component as tree
+import ./names
 import ./plan { Plan }
 import ./problem
 import ./ranges as spans
@@ -33,15 +34,16 @@ pub fn row(take children: List<Component>, gap: Width = 0) -> Component {
 // Puts components one above another, so that it's as wide as the widest.
 pub fn stack(take children: List<Component>) -> Component { Component.new(:stack, children) }
 
-// Shows one of its alternatives, which go from the richest to the poorest.
+// Shows one of its alternatives, which go from the richest to the poorest. The same choice can
+// be used in several places, and shows the same alternative in all of them.
 pub fn choice(name: Str, take alternatives: List<Alternative>) -> Component {
-  var names = List<Text>(), children = List<Component>()
-  for each_one in take alternatives {
-    names.push(each_one.name)
-    children.push(each_one.component)
+  var alternative_names = List<Text>(), children = List<Component>()
+  for form in take alternatives {
+    alternative_names.push(form.name)
+    children.push(form.component)
   }
 
-  Component.new(:choice(name, names), children)
+  Component.new(:choice(name, alternative_names), children)
 }
 
 pub fn alternative(name: Str, take component: Component) -> Alternative {
@@ -54,6 +56,7 @@ pub type Table { plan: Plan, pub readonly ranges: List<Range> }
 // `order` says what to give up first. Each entry names a choice, and lets it go on to its next
 // alternative, so a choice with three alternatives is named twice.
 pub fn Table.new(layout: Component, order: [Text]) -> Table fails Problem {
+  names.check(layout, order)
   plan = Plan.new(layout, order)
   ranges = spans.ranges_of(plan.stairs)
   Table { plan, ranges }

@@ -166,3 +166,17 @@ test "a choice needs an alternative, and a turn for each one but the last" {
     ..,
   })
 }
+
+test "a name has to mean one thing" {
+  twice = choice("a", [alternative("x", content("one", 2)), alternative("x", content("two", 1))])
+  expect Table(twice, ["a"]) fails :repeated_alternative("a")
+  expect Table(row([label("a", 9, 1), label("a", 9, 2)]), ["a"]) fails :conflicting_choices("a")
+  nested = choice("a", [alternative("long", label("a", 2, 1)), alternative("short", row([]))])
+  expect Table(nested, ["a"]) fails :conflicting_choices("a")
+  expect Table(label("a", 2, 1), ["a", "long a"]) fails :unknown_choice("long a")
+}
+
+test "copies of a choice switch together, on one turn" {
+  expect outline(row([label("a", 9, 1), label("a", 9, 1)]), ["a"])
+    == ["18 a=long", "2 a=short", "overflow a=short"]
+}
