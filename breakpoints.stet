@@ -74,3 +74,12 @@ pub fn Table.alternatives_at(self, width: Width) -> Map<Text, Text> {
   @plan.add_alternatives(@plan.stairs.for_width(width).stage, edit shown)
   shown
 }
+
+// Returns the content that sets the `needed_width` of a width's range, in reading order. That's
+// everything in a row, and the widest in a stack, with any ties. So to learn what's responsible for
+// a threshold, pass the threshold itself, which is a range's `min_width`.
+pub fn Table.responsible_at(self, width: Width) -> List<Content> {
+  var found = List<Content>()
+  @plan.add_responsible(@plan.stairs.for_width(width).stage, edit found)
+  found
+}

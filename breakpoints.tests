@@ -180,3 +180,21 @@ test "copies of a choice switch together, on one turn" {
   expect outline(row([label("a", 9, 1), label("a", 9, 1)]), ["a"])
     == ["18 a=long", "2 a=short", "overflow a=short"]
 }
+
+fn responsible(table: Table, width: Width) -> Text {
+  table.responsible_at(width).map(found => "{found.name} {found.min_width}").join(", ")
+}
+
+test "each threshold names the content that sets it" {
+  header = row([content("logo", 100), label("menu", 400, 40), content("spacer", 0)], gap: 10)
+  table = Table(stack([header, content("photo", 320)]), ["menu"])
+  expect table.ranges == [fits(510, none), fits(320, 509), overflows_below(320)]
+  expect responsible(table, 510) == "logo 100, long menu 400"
+  expect responsible(table, each(509, 320, 319)) == "photo 320"
+}
+
+test "everything that ties for widest in a stack is responsible" {
+  halves = row([content("left", 25), content("right", 25)])
+  table = Table(stack([content("a", 50), content("b", 49), halves]), [])
+  expect responsible(table, 50) == "a 50, left 25, right 25"
+}

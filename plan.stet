@@ -1,6 +1,6 @@
 // Works out each component's staircase from those of its children, from the leaves upward.
 
-import ./component { Component, Kind }
+import ./component { Component, Content, Kind }
 import ./problem { Miscount, Problem }
 import ./staircase { Stage, Staircase, Step, Width }
 
@@ -114,5 +114,24 @@ pub fn Plan.add_alternatives(self, stage: Stage, edit shown: Map<Text, Text>) {
       shown[name] = alternative_names[pick]
       @children[pick].add_alternatives(stage, edit shown)
     }
+  }
+}
+
+// Adds the content that sets this component's width at a stage, in reading order.
+pub fn Plan.add_responsible(self, stage: Stage, edit found: List<Content>) {
+  step = @stairs.at(stage)
+  if step.width == 0 { return }
+
+  match @kind {
+    :content(content) => found.push(content)
+    :row(_) => {
+      for child in @children { child.add_responsible(stage, edit found) }
+    }
+    :stack => {
+      for child in @children {
+        if child.width_at(stage) == step.width { child.add_responsible(stage, edit found) }
+      }
+    }
+    :choice(_, _) => @children[step.pick].add_responsible(stage, edit found)
   }
 }
