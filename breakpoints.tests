@@ -198,3 +198,8 @@ test "everything that ties for widest in a stack is responsible" {
   table = Table(stack([content("a", 50), content("b", 49), halves]), [])
   expect responsible(table, 50) == "a 50, left 25, right 25"
 }
+
+test "a row that's one unit short of the widest isn't responsible" {
+  pair = row([content("a", 4), content("a", 4)], gap: 1)
+  expect responsible(Table(stack([pair, content("b", 10)]), []), 10) == "b 10"
+}

@@ -1,0 +1,121 @@
+// Random layouts, with slow and obvious ways to measure them that share no code with the package.
+
+import breakpoints { Component, Width, alternative, choice, content, row, stack }
+import random
+
+// An alternative is named for its position.
+pub type Sketch =
+  | leaf(Text, Width)
+  | across(List<Sketch>, Width)
+  | down(List<Sketch>)
+  | either(Text, List<Sketch>)
+
+// The position of each choice's alternative, by the choice's name.
+pub type Picks = Map<Text, Int>
+
+// Each choice in `choices` comes after those that it contains.
+pub data Sample { layout: Sketch, choices: List<Sketch>, order: List<Text> }
+
+type Generator { rng: random.Rng, choices: List<Sketch> = [], leaves: Int = 0 }
+
+// Makes a layout of up to six choices, some nested and some used twice, and a shuffled order. The
+// widths are small, so that ties and alternatives that save nothing are common.
+pub fn sample(seed: u64) -> Sample {
+  var generator = Generator { rng: random.new(seed) }
+  parts = generator.several(2, 3)
+  layout: Sketch = if generator.rng.chance(0.5) { :across(parts, 1) } else { :down(parts) }
+  var order = List<Text>()
+  for made in generator.choices {
+    if made is :either(name, options) { order.grow_by(options.size - 1, name) }
+  }
+
+  generator.rng.shuffle(edit order)
+  Sample { layout, choices: generator.choices, order }
+}
+
+fn Generator.several(edit self, fewest: Int, depth: Int) -> List<Sketch> {
+  count = @rng.between(fewest, 3)
+  var parts = List<Sketch>()
+  for _ in 0..count { parts.push(@sketch(depth)) }
+  parts
+}
+
+fn Generator.sketch(edit self, depth: Int) -> Sketch {
+  max_depth 8
+
+  match if depth == 0 { 0 } else { @rng.below(9) } {
+    0 | 1 => {
+      @leaves += 1
+      :leaf("leaf {@leaves}", @rng.below(12))
+    }
+    2 => :across(@several(0, depth - 1), @rng.below(3))
+    3 => :down(@several(0, depth - 1))
+    4 => @rng.choice(@choices) else :down([])
+    else => {
+      options = @several(1, depth - 1)
+      if @choices.size == 6 { return :down(options) }
+      made: Sketch = :either("choice {@choices.size}", options)
+      @choices.push(made)
+      made
+    }
+  }
+}
+
+pub fn Sketch.component(self) -> Component {
+  match self {
+    :leaf(name, width) => content(name, width)
+    :across(parts, gap) => row(parts.map(part => part.component()), gap)
+    :down(parts) => stack(parts.map(part => part.component()))
+    :either(name, options) => {
+      choice(name, List.filled_by(options.size, at => alternative("{at}", options[at].component())))
+    }
+  }
+}
+
+fn pick_of(picks: Picks, name: Str) -> Int { picks.get(name) else panic("{name} has no pick") }
+
+pub fn Sketch.measure(self, picks: Picks) -> Int { @millionths(picks, "") / 1_000_000 }
+
+// Says whether an arrangement gets wider if a leaf grows by a hair. A whole unit would be too much,
+// since several copies of the leaf could then overtake what really sets the width.
+pub fn Sketch.depends_on(self, picks: Picks, leaf: Str) -> Bool {
+  @millionths(picks, leaf) > @millionths(picks, "")
+}
+
+fn Sketch.millionths(self, picks: Picks, widened: Str) -> Int {
+  match self {
+    :leaf(name, width) => width * 1_000_000 + if name == widened { 1 } else { 0 }
+    :across(parts, gap) => {
+      present = parts.map(part => part.millionths(picks, widened)).filter(width => width > 0)
+      present.sum() + gap * 1_000_000 * max(present.size - 1, 0)
+    }
+    :down(parts) => parts.map(part => part.millionths(picks, widened)).max() else 0
+    :either(name, options) => options[pick_of(picks, name)].millionths(picks, widened)
+  }
+}
+
+// Lists everything that an arrangement puts on screen, in reading order.
+pub fn Sketch.on_screen(self, picks: Picks) -> List<Sketch> {
+  inside: List<Sketch> = match self {
+    :leaf(_, _) => []
+    :across(parts, _) | :down(parts) => parts.flat_map(part => part.on_screen(picks))
+    :either(name, options) => options[pick_of(picks, name)].on_screen(picks)
+  }
+
+  [self] + inside
+}
+
+// Lists every combination of alternatives.
+pub fn Sample.all_picks(self) -> List<Picks> {
+  var all: List<Picks> = [Map()]
+  for made in @choices {
+    :either(name, options) = made else panic("only choices are listed")
+    all = all.flat_map(picks => List.filled_by(options.size, at => {
+      var more = copy picks
+      more[name] = at
+      more
+    }))
+  }
+
+  all
+}
