@@ -83,3 +83,15 @@ pub fn Table.responsible_at(self, width: Width) -> List<Content> {
   @plan.add_responsible(@plan.stairs.for_width(width).stage, edit found)
   found
 }
+
+// Returns each alternative that no width shows, as the name of its choice and then its own name.
+// A translation that makes a short label longer than the long one turns up here.
+pub fn Table.unused(self) -> List<(Text, Text)> {
+  var all = Set<(Text, Text)>(), used = Set<(Text, Text)>()
+  @plan.add_all_alternatives(edit all)
+  for range in @ranges {
+    for name, shown in @alternatives_at(range.min_width) { used.add((name, shown)) }
+  }
+
+  all.difference(used).keys()
+}

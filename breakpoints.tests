@@ -203,3 +203,10 @@ test "a row that's one unit short of the widest isn't responsible" {
   pair = row([content("a", 4), content("a", 4)], gap: 1)
   expect responsible(Table(stack([pair, content("b", 10)]), []), 10) == "b 10"
 }
+
+test "alternatives that no width shows are reported" {
+  expect Table(label("a", 100, 10), ["a"]).unused().is_empty()
+  nav = choice("nav", [alternative("bar", row([])), alternative("list", label("b", 2, 1))])
+  table = Table(row([label("a", 100, 150), nav, nav]), ["a", "nav", "b"])
+  expect table.unused() == [("a", "short"), ("nav", "list"), ("b", "long"), ("b", "short")]
+}

@@ -135,3 +135,11 @@ pub fn Plan.add_responsible(self, stage: Stage, edit found: List<Content>) {
     :choice(_, _) => @children[step.pick].add_responsible(stage, edit found)
   }
 }
+
+// Records the name of every alternative beside that of its choice, in reading order.
+pub fn Plan.add_all_alternatives(self, edit all: Set<(Text, Text)>) {
+  for at, child in @children {
+    if @kind is :choice(name, alternative_names) { all.add((name, alternative_names[at])) }
+    child.add_all_alternatives(edit all)
+  }
+}
