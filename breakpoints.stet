@@ -52,6 +52,7 @@ pub fn alternative(name: Str, take component: Component) -> Alternative {
 
 // Says how to arrange one layout at every width. Its `ranges` go from the widest to the narrowest.
 pub type Table { plan: Plan, pub readonly ranges: List<Range> }
+  claim spans.is_tiling(@ranges)
 
 // `order` says what to give up first. Each entry names a choice, and lets it go on to its next
 // alternative, so a choice with three alternatives is named twice.
@@ -64,6 +65,9 @@ pub fn Table.new(layout: Component, order: [Text]) -> Table fails Problem {
 
 // Returns the range that a width is in.
 pub fn Table.range_at(self, width: Width) -> Range {
+  claim result.min_width <= width <= (result.max_width else width)
+  claim @ranges.has(result)
+
   @ranges[@ranges.partition_point(range => range.min_width > width)]
 }
 

@@ -7,13 +7,19 @@ import ./staircase { Staircase, Width }
 // unless the range overflows.
 pub data Range { min_width: Width, max_width: Width?, needed_width: Width, overflows: Bool }
 
-pub fn Range.has(self, width: Width) -> Bool {
-  @min_width <= width and (@max_width is none or (@max_width is some(most) and width <= most))
-}
+pub fn Range.has(self, width: Width) -> Bool { @min_width <= width <= (@max_width else width) }
 
 // Returns a range for each step, widest first, and then one for any widths that are too narrow for
 // the last step.
 pub fn ranges_of(stairs: Staircase) -> List<Range> {
+  claim is_tiling(result)
+  claim result.size == stairs.steps.size + if stairs.last().width > 0 { 1 } else { 0 }
+  claim every at, range in result {
+    range.overflows == (at == stairs.steps.size)
+      and range.needed_width == stairs.steps[min(at, stairs.steps.size - 1)].width
+      and range.min_width == if range.overflows { 0 } else { range.needed_width }
+  }
+
   var ranges = List<Range>()
   for at, step in stairs.steps {
     max_width: Width? = if at == 0 { none } else { stairs.steps[at - 1].width - 1 }
@@ -31,4 +37,22 @@ pub fn ranges_of(stairs: Staircase) -> List<Range> {
   }
 
   ranges
+}
+
+// The ranges go down to 0 from no limit, and each ends just where the one before it begins.
+pub spec fn is_tiling(ranges: [Range]) -> Bool {
+  ranges.size > 0
+    and ranges[0].max_width is none
+    and ranges[ranges.size - 1].min_width == 0
+    and (every at in 1..ranges.size {
+      ranges[at].max_width is some(most) and most + 1 == ranges[at - 1].min_width
+    })
+    and every later in 0..ranges.size {
+      every earlier in 0..later { ranges[earlier].min_width > ranges[later].min_width }
+    }
+}
+
+pub proof fn no_width_is_in_two_ranges(ranges: [Range], width: Width, first: Size, second: Size) {
+  require is_tiling(ranges), first < second < ranges.size
+  claim not (ranges[first].has(width) and ranges[second].has(width))
 }
