@@ -1,6 +1,9 @@
 // Works out each component's staircase from those of its children, from the leaves upward.
 
 import ./component { Component, Content, Kind }
+import ./meaning {
+  is_plan_of, keeps_to_order, largest, least_width, shown_width, side_by_side, smallest, widths_at,
+}
 import ./problem { Miscount, Problem }
 import ./staircase { Stage, Staircase, Step, Width }
 
@@ -8,8 +11,33 @@ import ./staircase { Stage, Staircase, Step, Width }
 pub data Plan { kind: Kind, children: List<Plan>, stairs: Staircase }
 
 pub fn Plan.new(component: Component, order: [Text]) -> Plan {
+  claim if succeeds { is_plan_of(result, component, order) }
+  claim if succeeds {
+    every stage in 0..=order.size { result.width_at(stage) == shown_width(result, stage) }
+  }
+
+  claim if succeeds { result.stairs.last().stage <= order.size }
+  claim if succeeds { result.width_at(order.size) == least_width(component) }
+
   var children = List<Plan>()
-  for child in component.children { children.push(Plan.new(child, order)) }
+  for at, child in component.children {
+    invariant children.size == at
+    invariant every done, plan in children { is_plan_of(plan, component.children[done], order) }
+    invariant every done, plan in children {
+      plan.width_at(order.size) == least_width(component.children[done])
+    }
+
+    invariant every plan in children {
+      every stage in 0..=order.size { plan.width_at(stage) == shown_width(plan, stage) }
+    }
+
+    children.push(Plan.new(child, order))
+  }
+
+  prove widths_at(children, order.size) == component.children.map(child => least_width(child))
+  prove every stage in 0..=order.size {
+    widths_at(children, stage) == children.map(child => shown_width(child, stage))
+  }
 
   stairs = match component.kind {
     :content(content) => Staircase.new(content.min_width)
@@ -24,8 +52,21 @@ pub fn Plan.new(component: Component, order: [Text]) -> Plan {
 pub fn Plan.width_at(self, stage: Stage) -> Width { @stairs.at(stage).width }
 
 fn row_stairs(children: [Plan], gap: Width, last_stage: Stage) -> Staircase {
+  claim if succeeds { result.last().stage <= last_stage }
+  claim if succeeds {
+    every stage in 0..=last_stage {
+      result.at(stage).width == side_by_side(widths_at(children, stage), gap)
+    }
+  }
+
   var stairs = Staircase.new(row_width(children, gap, 0))
-  for stage in 1..=last_stage {
+  for stage in 1..last_stage + 1 {
+    invariant stairs.last().stage < stage and stairs.last().pick == 0
+    invariant every done in 0..stage {
+      stairs.at(done).width == side_by_side(widths_at(children, done), gap)
+    }
+
+    proof never_widens(children, gap, stage - 1, stage)
     stairs.descend(Step { stage, width: row_width(children, gap, stage) })
   }
 
@@ -34,8 +75,13 @@ fn row_stairs(children: [Plan], gap: Width, last_stage: Stage) -> Staircase {
 
 // A child with no width isn't there, so it gets no gap.
 fn row_width(children: [Plan], gap: Width, stage: Stage) -> Width {
+  claim if succeeds { result == side_by_side(widths_at(children, stage), gap) }
+
   var total: Width = 0
-  for child in children {
+  for at, child in children {
+    invariant widths_at(children, stage)[..at].sum(width => if width > 0 { width + gap } else { 0 })
+      == if total > 0 { total + gap } else { 0 }
+
     width = child.width_at(stage)
     if width == 0 { continue }
     start = total.checked_add(if total == 0 { 0 } else { gap }) else fail Problem.too_wide
@@ -46,8 +92,17 @@ fn row_width(children: [Plan], gap: Width, stage: Stage) -> Width {
 }
 
 fn stack_stairs(children: [Plan], last_stage: Stage) -> Staircase {
+  claim result.last().stage <= last_stage
+  claim every stage in 0..=last_stage {
+    result.at(stage).width == largest(widths_at(children, stage))
+  }
+
   var stairs = Staircase.new(stack_width(children, 0))
-  for stage in 1..=last_stage {
+  for stage in 1..last_stage + 1 {
+    invariant stairs.last().stage < stage and stairs.last().pick == 0
+    invariant every done in 0..stage { stairs.at(done).width == largest(widths_at(children, done)) }
+
+    proof never_widens(children, 0, stage - 1, stage)
     stairs.descend(Step { stage, width: stack_width(children, stage) })
   }
 
@@ -55,12 +110,31 @@ fn stack_stairs(children: [Plan], last_stage: Stage) -> Staircase {
 }
 
 fn stack_width(children: [Plan], stage: Stage) -> Width {
+  claim result == largest(widths_at(children, stage))
+
   var widest: Width = 0
-  for child in children { widest = max(widest, child.width_at(stage)) }
+  for at, child in children {
+    invariant widest == largest(widths_at(children, stage)[..at])
+
+    widest = max(widest, child.width_at(stage))
+  }
+
   widest
 }
 
 fn choice_stairs(name: Str, alternatives: [Plan], order: [Text]) -> Staircase {
+  claim if succeeds { result.last().stage <= order.size }
+  claim if succeeds { keeps_to_order(result, name, alternatives.size, order) }
+  claim if succeeds {
+    every stage in 0..=order.size {
+      result.at(stage).width == alternatives[result.at(stage).pick].width_at(stage)
+    }
+  }
+
+  claim if succeeds {
+    result.at(order.size).width == smallest(widths_at(alternatives, order.size))
+  }
+
   if alternatives.is_empty() { fail Problem.no_alternatives(name) }
 
   expected = alternatives.size - 1
@@ -73,6 +147,19 @@ fn choice_stairs(name: Str, alternatives: [Plan], order: [Text]) -> Staircase {
   furthest = last_narrowest(alternatives, order.size)
   var stairs = Staircase.new(alternatives[0].width_at(0)), turns: Size = 0
   for at, turn in order {
+    invariant turns == order[..at].count(each_turn => each_turn == name)
+    invariant stairs.last().stage <= at and stairs.last().pick <= min(turns, furthest)
+    invariant every done in 0..=at {
+      stairs.at(done).pick <= furthest
+        and stairs.at(done).pick <= order[..done].count(each_turn => each_turn == name)
+    }
+
+    invariant every done in 0..=at {
+      stairs.at(done).width == alternatives[stairs.at(done).pick].width_at(done)
+    }
+
+    invariant stairs.last().width <= alternatives[min(turns, furthest)].width_at(at)
+
     stage = at + 1
     if turn == name { turns += 1 }
     pick = first_narrowest(alternatives, stairs.last().pick, min(turns, furthest), stage)
@@ -84,6 +171,12 @@ fn choice_stairs(name: Str, alternatives: [Plan], order: [Text]) -> Staircase {
 
 // Returns the position of the narrowest alternative, and of the poorest if several tie.
 fn last_narrowest(alternatives: [Plan], stage: Stage) -> Size {
+  require alternatives.size > 0
+  claim result < alternatives.size
+  claim every other in alternatives {
+    alternatives[result].width_at(stage) <= other.width_at(stage)
+  }
+
   var best: Size = 0
   for at, alternative in alternatives {
     if alternative.width_at(stage) <= alternatives[best].width_at(stage) { best = at }
@@ -95,6 +188,15 @@ fn last_narrowest(alternatives: [Plan], stage: Stage) -> Size {
 // Returns the position of the narrowest alternative in `first..=last`, and of the richest if
 // several tie.
 fn first_narrowest(alternatives: [Plan], first: Size, last: Size, stage: Stage) -> Size {
+  require first <= last < alternatives.size
+  claim first <= result <= last
+  claim every at in first..=last {
+    alternatives[result].width_at(stage) <= alternatives[at].width_at(stage)
+  }
+
+  claim result == first
+    or alternatives[result].width_at(stage) < alternatives[first].width_at(stage)
+
   var best = first
   for at in first + 1..last + 1 {
     if alternatives[at].width_at(stage) < alternatives[best].width_at(stage) { best = at }
@@ -142,4 +244,11 @@ pub fn Plan.add_all_alternatives(self, edit all: Set<(Text, Text)>) {
     if @kind is :choice(name, alternative_names) { all.add((name, alternative_names[at])) }
     child.add_all_alternatives(edit all)
   }
+}
+
+proof fn never_widens(children: [Plan], gap: Width, earlier: Stage, later: Stage) {
+  require earlier <= later
+  claim side_by_side(widths_at(children, later), gap)
+    <= side_by_side(widths_at(children, earlier), gap)
+  claim largest(widths_at(children, later)) <= largest(widths_at(children, earlier))
 }
