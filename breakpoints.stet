@@ -4,11 +4,12 @@
 pub module
 
 import ./component as tree
+import ./meaning { is_plan_of, least_width, shown_width }
 import ./names
 import ./plan { Plan }
 import ./problem
 import ./ranges as spans
-import ./staircase
+import ./staircase { Stage }
 
 pub type Width = staircase.Width
 pub type Component = tree.Component
@@ -57,6 +58,46 @@ pub type Table { plan: Plan, pub readonly ranges: List<Range> }
 // `order` says what to give up first. Each entry names a choice, and lets it go on to its next
 // alternative, so a choice with three alternatives is named twice.
 pub fn Table.new(layout: Component, order: [Text]) -> Table fails Problem {
+  claim if succeeds { is_plan_of(result.plan, layout, order) }
+  claim if succeeds {
+    every width: Width { result.stage_for(width) <= order.size }
+  }
+
+  // What's shown fits, unless its range is marked, and it's marked only if nothing would fit.
+  claim if succeeds {
+    every width: Width {
+      range = result.range_at(width)
+      shown = shown_width(result.plan, result.stage_for(width))
+      range.needed_width == shown
+        and range.overflows == (shown > width)
+        and range.overflows == (least_width(layout) > width)
+    }
+  }
+
+  // One arrangement serves a whole range.
+  claim if succeeds {
+    every width: Width {
+      result.stage_for(width) == result.stage_for(result.range_at(width).min_width)
+    }
+  }
+
+  // The order is followed no further than the width demands.
+  claim if succeeds {
+    every width: Width {
+      every earlier in 0..result.stage_for(width) { shown_width(result.plan, earlier) > width }
+    }
+  }
+
+  // Each breakpoint is where the wider arrangement stops fitting, and switching there saves width.
+  claim if succeeds {
+    every at in 1..result.ranges.size {
+      wider = result.ranges[at - 1]
+      narrower = result.ranges[at]
+      wider.min_width == wider.needed_width
+        and (narrower.overflows or narrower.needed_width < wider.needed_width)
+    }
+  }
+
   names.check(layout, order)
   plan = Plan.new(layout, order)
   ranges = spans.ranges_of(plan.stairs)
@@ -75,7 +116,7 @@ pub fn Table.range_at(self, width: Width) -> Range {
 // shows, in reading order. A choice inside an alternative that isn't shown has no entry.
 pub fn Table.alternatives_at(self, width: Width) -> Map<Text, Text> {
   var shown = Map<Text, Text>()
-  @plan.add_alternatives(@plan.stairs.for_width(width).stage, edit shown)
+  @plan.add_alternatives(@stage_for(width), edit shown)
   shown
 }
 
@@ -84,7 +125,7 @@ pub fn Table.alternatives_at(self, width: Width) -> Map<Text, Text> {
 // a threshold, pass the threshold itself, which is a range's `min_width`.
 pub fn Table.responsible_at(self, width: Width) -> List<Content> {
   var found = List<Content>()
-  @plan.add_responsible(@plan.stairs.for_width(width).stage, edit found)
+  @plan.add_responsible(@stage_for(width), edit found)
   found
 }
 
@@ -99,3 +140,5 @@ pub fn Table.unused(self) -> List<(Text, Text)> {
 
   all.difference(used).keys()
 }
+
+fn Table.stage_for(self, width: Width) -> Stage { @plan.stairs.for_width(width).stage }

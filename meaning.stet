@@ -72,3 +72,15 @@ pub spec fn keeps_to_order(stairs: Staircase, name: Str, alternatives: Int, orde
 pub spec fn widths_at(plans: [Plan], stage: Stage) -> [Int] {
   plans.map(plan => Int(plan.stairs.at(stage).width))
 }
+
+// `least_width` lives up to its name: whichever alternatives a plan picks, it's at least that wide.
+pub proof fn nothing_is_narrower(plan: Plan, component: Component, order: [Text], stage: Stage) {
+  require is_plan_of(plan, component, order), stage <= order.size
+  claim shown_width(plan, stage) >= least_width(component)
+
+  prove every at, child in plan.children {
+    shown_width(child, stage) >= least_width(component.children[at])
+  } by {
+    nothing_is_narrower(child, component.children[at], order, stage)
+  }
+}
