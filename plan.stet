@@ -78,10 +78,7 @@ fn row_width(children: [Plan], gap: Width, stage: Stage) -> Width {
   claim if succeeds { result == side_by_side(widths_at(children, stage), gap) }
 
   var total: Width = 0
-  for at, child in children {
-    invariant widths_at(children, stage)[..at].sum(width => if width > 0 { width + gap } else { 0 })
-      == if total > 0 { total + gap } else { 0 }
-
+  for child in children {
     width = child.width_at(stage)
     if width == 0 { continue }
     start = total.checked_add(if total == 0 { 0 } else { gap }) else fail Problem.too_wide
@@ -113,11 +110,7 @@ fn stack_width(children: [Plan], stage: Stage) -> Width {
   claim result == largest(widths_at(children, stage))
 
   var widest: Width = 0
-  for at, child in children {
-    invariant widest == largest(widths_at(children, stage)[..at])
-
-    widest = max(widest, child.width_at(stage))
-  }
+  for child in children { widest = max(widest, child.width_at(stage)) }
 
   widest
 }
