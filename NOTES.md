@@ -12,3 +12,9 @@
 5. A concession that saves no width never gets a breakpoint of its own: the layout switches only when what it's showing stops fitting.
 6. Nothing is given up before its turn in my order, and the order is followed no further than the width demands.
 7. The content that's named for a threshold is what sets it.
+
+## Other rules
+- Only choices and their alternatives need distinct names. Content may share a name, and content that's on screen twice is named twice.
+- Content whose width is 0 is never named as responsible, and nor are gaps.
+- A layout that can narrow to 0 has no overflowing range.
+- If a layout has several problems, one is reported.
