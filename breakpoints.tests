@@ -204,6 +204,12 @@ test "a row that's one unit short of the widest isn't responsible" {
   expect responsible(Table(stack([pair, content("b", 10)]), []), 10) == "b 10"
 }
 
+test "content that's on screen twice is named twice, in reading order" {
+  menu = label("menu", 9, 1)
+  layout = stack([row([menu, content("rule", 2), menu]), content("rule", 20)])
+  expect responsible(Table(layout, ["menu"]), 20) == "long menu 9, rule 2, long menu 9, rule 20"
+}
+
 test "alternatives that no width shows are reported" {
   expect Table(label("a", 100, 10), ["a"]).unused().is_empty()
   nav = choice("nav", [alternative("bar", row([])), alternative("list", label("b", 2, 1))])

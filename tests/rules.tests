@@ -1,6 +1,6 @@
 // Checks the rules in NOTES.md on random layouts, at every width, through the public calls alone.
 
-import breakpoints { Table, Width }
+import breakpoints { Content, Table, Width }
 import ./sketch { Picks, Sample, Sketch, sample }
 
 // Tries many layouts for each generated seed, at each width up to one past the richest layout's.
@@ -72,15 +72,14 @@ test "the layout switches only when it stops fitting, and to something narrower"
 test "the content that's named is just that which would move the threshold" (seed: u64) {
   at_every_width(seed, (made, table, width) => {
     picks = picks_at(table, width)
-    var expected = Set<(Text, Int)>()
-    for part in made.layout.on_screen(picks) {
-      if part is :leaf(name, size) and size > 0 and made.layout.depends_on(picks, name) {
-        expected.add((name, size))
+    var expected = List<Content>()
+    for position, part in made.layout.on_screen(picks).filter(shown => shown is :leaf(_, _)) {
+      if part is :leaf(name, size) and size > 0 and made.layout.depends_on(picks, position) {
+        expected.push(Content { name, min_width: size })
       }
     }
 
-    expect Set.of(table.responsible_at(width).map(found => (found.name, Int(found.min_width))))
-      == expected
+    expect table.responsible_at(width) == expected
   })
 }
 

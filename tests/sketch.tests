@@ -19,7 +19,8 @@ pub data Sample { layout: Sketch, choices: List<Sketch>, order: List<Text> }
 type Generator { rng: random.Rng, choices: List<Sketch> = [], leaves: Int = 0 }
 
 // Makes a layout of up to six choices, some nested and some used twice, and a shuffled order. The
-// widths are small, so that ties and alternatives that save nothing are common.
+// widths are small, so that ties and alternatives that save nothing are common. Some leaves share
+// a name.
 pub fn sample(seed: u64) -> Sample {
   var generator = Generator { rng: random.new(seed) }
   parts = generator.several(2, 3)
@@ -46,7 +47,7 @@ fn Generator.sketch(edit self, depth: Int) -> Sketch {
   match if depth == 0 { 0 } else { @rng.below(9) } {
     0 | 1 => {
       @leaves += 1
-      :leaf("leaf {@leaves}", @rng.below(12))
+      :leaf("leaf {@leaves % 8}", @rng.below(12))
     }
     2 => :across(@several(0, depth - 1), @rng.below(3))
     3 => :down(@several(0, depth - 1))
@@ -74,23 +75,32 @@ pub fn Sketch.component(self) -> Component {
 
 fn pick_of(picks: Picks, name: Str) -> Int { picks.get(name) else panic("{name} has no pick") }
 
-pub fn Sketch.measure(self, picks: Picks) -> Int { @millionths(picks, "") / 1_000_000 }
-
-// Says whether an arrangement gets wider if a leaf grows by a hair. A whole unit would be too much,
-// since several copies of the leaf could then overtake what really sets the width.
-pub fn Sketch.depends_on(self, picks: Picks, leaf: Str) -> Bool {
-  @millionths(picks, leaf) > @millionths(picks, "")
+pub fn Sketch.measure(self, picks: Picks) -> Int {
+  var passed = 0
+  @halves(picks, none, edit passed) / 2
 }
 
-fn Sketch.millionths(self, picks: Picks, widened: Str) -> Int {
+// Says whether an arrangement gets wider if one leaf grows by half a unit, which is too little to
+// overtake anything. `position` counts the leaves on screen in reading order, so that each copy of
+// a leaf is tried by itself.
+pub fn Sketch.depends_on(self, picks: Picks, position: Int) -> Bool {
+  var passed = 0
+  @halves(picks, position, edit passed) > 2 * @measure(picks)
+}
+
+fn Sketch.halves(self, picks: Picks, widened: Int?, edit passed: Int) -> Int {
   match self {
-    :leaf(name, width) => width * 1_000_000 + if name == widened { 1 } else { 0 }
-    :across(parts, gap) => {
-      present = parts.map(part => part.millionths(picks, widened)).filter(width => width > 0)
-      present.sum() + gap * 1_000_000 * max(present.size - 1, 0)
+    :leaf(_, width) => {
+      extra = if widened == passed { 1 } else { 0 }
+      passed += 1
+      2 * width + extra
     }
-    :down(parts) => parts.map(part => part.millionths(picks, widened)).max() else 0
-    :either(name, options) => options[pick_of(picks, name)].millionths(picks, widened)
+    :across(parts, gap) => {
+      present = parts.map(part => part.halves(picks, widened, edit passed)).filter(size => size > 0)
+      present.sum() + 2 * gap * max(present.size - 1, 0)
+    }
+    :down(parts) => parts.map(part => part.halves(picks, widened, edit passed)).max() else 0
+    :either(name, options) => options[pick_of(picks, name)].halves(picks, widened, edit passed)
   }
 }
 
