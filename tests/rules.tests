@@ -3,13 +3,19 @@
 import breakpoints { Content, Table, Width }
 import ./sketch { Picks, Sample, Sketch, sample }
 
-// Tries many layouts for each generated seed, at each width up to one past the richest layout's.
-fn at_every_width(seed: u64, check: fn(Sample, Table, Width)) {
+// Tries many layouts for each generated seed.
+fn on_many_layouts(seed: u64, check: fn(Sample, Table)) {
   for offset in 0..20 {
     made = sample(seed *% 20 +% u64(offset))
-    table = Table(made.layout.component(), made.order)
-    for width in 0..=table.ranges[0].min_width + 1 { check(made, table, width) }
+    check(made, Table(made.layout.component(), made.order))
   }
+}
+
+// Tries each of those at each width up to one past the richest layout's.
+fn at_every_width(seed: u64, check: fn(Sample, Table, Width)) {
+  on_many_layouts(seed, (made, table) => {
+    for width in 0..=table.ranges[0].min_width + 1 { check(made, table, width) }
+  })
 }
 
 fn picks_at(table: Table, width: Width) -> Picks {
@@ -80,6 +86,19 @@ test "the content that's named is just that which would move the threshold" (see
     }
 
     expect table.responsible_at(width) == expected
+  })
+}
+
+test "the unused alternatives are those that no width shows, each listed once" (seed: u64) {
+  on_many_layouts(seed, (made, table) => {
+    var expected = List<(Text, Text)>()
+    for named in made.layout.alternatives() { expected.push_unique(named) }
+    for width in 0..=made.layout.measure(made.all_picks()[0]) {
+      shown = table.alternatives_at(width)
+      expected.retain(((name, form)) => shown.get(name) != form)
+    }
+
+    expect table.unused() == expected
   })
 }
 

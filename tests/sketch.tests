@@ -115,6 +115,23 @@ pub fn Sketch.on_screen(self, picks: Picks) -> List<Sketch> {
   [self] + inside
 }
 
+// Lists every alternative beside the name of its choice, in reading order and once for each copy.
+pub fn Sketch.alternatives(self) -> List<(Text, Text)> {
+  match self {
+    :leaf(_, _) => []
+    :across(parts, _) | :down(parts) => parts.flat_map(part => part.alternatives())
+    :either(name, options) => {
+      var all = List<(Text, Text)>()
+      for at, option in options {
+        all.push((name, "{at}"))
+        all.append(option.alternatives())
+      }
+
+      all
+    }
+  }
+}
+
 // Lists every combination of alternatives.
 pub fn Sample.all_picks(self) -> List<Picks> {
   var all: List<Picks> = [Map()]
