@@ -88,6 +88,15 @@ pub fn Table.new(layout: Component, order: [Text]) -> Table fails Problem {
     }
   }
 
+  // No breakpoint is lost: wherever the order has got to, a range begins at the width it needs.
+  claim if succeeds {
+    every stage in 0..=order.size {
+      result.ranges.any(range => {
+        not range.overflows and range.min_width == shown_width(result.plan, stage)
+      })
+    }
+  }
+
   // Each breakpoint is where the wider arrangement stops fitting, and switching there saves width.
   claim if succeeds {
     every at in 1..result.ranges.size {

@@ -2,7 +2,8 @@
 
 import ./component { Component, Content, Kind }
 import ./meaning {
-  is_plan_of, keeps_to_order, largest, least_width, shown_width, side_by_side, smallest, widths_at,
+  is_best_pick, is_dead_end, is_plan_of, keeps_to_order, largest, least_width, shown_width,
+  side_by_side, smallest, takes_its_turns, widths_at,
 }
 import ./problem { Miscount, Problem }
 import ./staircase { Stage, Staircase, Step, Width }
@@ -118,6 +119,7 @@ fn stack_width(children: [Plan], stage: Stage) -> Width {
 fn choice_stairs(name: Str, alternatives: [Plan], order: [Text]) -> Staircase {
   claim if succeeds { result.last().stage <= order.size }
   claim if succeeds { keeps_to_order(result, name, alternatives.size, order) }
+  claim if succeeds { takes_its_turns(result, name, alternatives, order) }
   claim if succeeds {
     every stage in 0..=order.size {
       result.at(stage).width == alternatives[result.at(stage).pick].width_at(stage)
@@ -138,6 +140,8 @@ fn choice_stairs(name: Str, alternatives: [Plan], order: [Text]) -> Staircase {
 
   // A choice never goes back, so going beyond this one would keep it from its narrowest form.
   furthest = last_narrowest(alternatives, order.size)
+  spec least = widths_at(alternatives, order.size)
+  prove every at in 0..alternatives.size { is_dead_end(at, least) == (at > furthest) }
   var stairs = Staircase.new(alternatives[0].width_at(0)), turns: Size = 0
   for at, turn in order {
     invariant turns == order[..at].count(each_turn => each_turn == name)
@@ -152,11 +156,23 @@ fn choice_stairs(name: Str, alternatives: [Plan], order: [Text]) -> Staircase {
     }
 
     invariant stairs.last().width <= alternatives[min(turns, furthest)].width_at(at)
+    invariant every done in 1..=at {
+      is_best_pick(
+        stairs.at(done).pick,
+        stairs.at(done - 1).pick,
+        order[..done].count(each_turn => each_turn == name),
+        widths_at(alternatives, done),
+        least,
+      )
+    }
 
     stage = at + 1
     if turn == name { turns += 1 }
     pick = first_narrowest(alternatives, stairs.last().pick, min(turns, furthest), stage)
+    prove turns < alternatives.size
+    prove is_best_pick(pick, stairs.at(at).pick, turns, widths_at(alternatives, stage), least)
     stairs.descend(Step { stage, width: alternatives[pick].width_at(stage), pick })
+    prove stairs.at(stage).pick == pick
   }
 
   stairs
@@ -168,6 +184,10 @@ fn last_narrowest(alternatives: [Plan], stage: Stage) -> Size {
   claim result < alternatives.size
   claim every other in alternatives {
     alternatives[result].width_at(stage) <= other.width_at(stage)
+  }
+
+  claim every later in result + 1..alternatives.size {
+    alternatives[result].width_at(stage) < alternatives[later].width_at(stage)
   }
 
   var best: Size = 0
@@ -187,8 +207,9 @@ fn first_narrowest(alternatives: [Plan], first: Size, last: Size, stage: Stage) 
     alternatives[result].width_at(stage) <= alternatives[at].width_at(stage)
   }
 
-  claim result == first
-    or alternatives[result].width_at(stage) < alternatives[first].width_at(stage)
+  claim every at in first..result {
+    alternatives[result].width_at(stage) < alternatives[at].width_at(stage)
+  }
 
   var best = first
   for at in first + 1..last + 1 {
