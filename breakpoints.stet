@@ -23,21 +23,34 @@ pub data Alternative { name: Text, component: Component }
 
 // Describes something that can't get narrower than `min_width`, such as a label or a picture.
 pub fn content(name: Str, min_width: Width) -> Component {
+  claim result.kind is :content(own) and own.name == name and own.min_width == min_width
+
   Component.new(:content(Content { name, min_width }), [])
 }
 
 // Puts components side by side, with `gap` between neighbors. One whose width is 0 counts as
 // absent, and gets no gap.
 pub fn row(take children: List<Component>, gap: Width = 0) -> Component {
+  claim result.kind == :row(gap) and result.children == old children
+
   Component.new(:row(gap), children)
 }
 
 // Puts components one above another, so that it's as wide as the widest.
-pub fn stack(take children: List<Component>) -> Component { Component.new(:stack, children) }
+pub fn stack(take children: List<Component>) -> Component {
+  claim result.kind == :stack and result.children == old children
+
+  Component.new(:stack, children)
+}
 
 // Shows one of its alternatives, which go from the richest to the poorest. The same choice can
 // be used in several places, and shows the same alternative in all of them.
 pub fn choice(name: Str, take alternatives: List<Alternative>) -> Component {
+  claim result.kind is :choice(own_name, own_names)
+    and own_name == name
+    and own_names == (old alternatives).map(form => form.name)
+  claim result.children == (old alternatives).map(form => form.component)
+
   var alternative_names = List<Text>(), children = List<Component>()
   for form in take alternatives {
     alternative_names.push(form.name)
@@ -48,6 +61,8 @@ pub fn choice(name: Str, take alternatives: List<Alternative>) -> Component {
 }
 
 pub fn alternative(name: Str, take component: Component) -> Alternative {
+  claim result.name == name and result.component == old component
+
   Alternative { name, component }
 }
 
