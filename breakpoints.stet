@@ -10,6 +10,7 @@ import ./plan { Plan }
 import ./problem
 import ./ranges as spans
 import ./staircase { Stage }
+import ./validity { has_problem, is_valid }
 
 pub type Width = staircase.Width
 pub type Component = tree.Component
@@ -73,6 +74,10 @@ pub type Table { plan: Plan, pub readonly ranges: List<Range> }
 // `order` says what to give up first. Each entry names a choice, and lets it go on to its next
 // alternative, so a choice with three alternatives is named twice.
 pub fn Table.new(layout: Component, order: [Text]) -> Table fails Problem {
+  // Every valid layout is accepted, and any other is refused for a problem that it really has.
+  claim succeeds == is_valid(layout, order)
+  claim if fails reason { has_problem(layout, order, reason) }
+
   claim if succeeds { is_plan_of(result.plan, layout, order) }
   claim if succeeds {
     every width: Width { result.stage_for(width) <= order.size }

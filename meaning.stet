@@ -37,6 +37,17 @@ pub spec fn least_width(component: Component) -> Int {
   }
 }
 
+// The width of a component with every choice on its first alternative.
+pub spec fn richest_width(component: Component) -> Int {
+  widths = component.children.map(child => richest_width(child))
+  match component.kind {
+    :content(content) => content.min_width
+    :row(gap) => side_by_side(widths, gap)
+    :stack => largest(widths)
+    :choice(_, _) => widths.first() else 0
+  }
+}
+
 // The width of what a plan shows at a stage. It's measured from the content and from each choice's
 // pick, and uses none of the widths that the plan has stored.
 pub spec fn shown_width(plan: Plan, stage: Stage) -> Int {
@@ -59,6 +70,7 @@ pub spec fn is_plan_of(plan: Plan, component: Component, order: [Text]) -> Bool 
   }
 
   (every stage in 0..=order.size { plan.stairs.at(stage).width == shown_width(plan, stage) })
+    and plan.stairs.at(0).width == richest_width(component)
     and plan.stairs.at(order.size).width == least_width(component)
     and every at, child in plan.children { is_plan_of(child, component.children[at], order) }
 }

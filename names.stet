@@ -2,8 +2,12 @@
 
 import ./component { Component }
 import ./problem { Problem }
+import ./validity { are_distinct, contains, has_choice, has_clear_names, has_problem, is_named }
 
 pub fn check(layout: Component, order: [Text]) {
+  claim succeeds == (has_clear_names(layout) and every name in order { has_choice(layout, name) })
+  claim if fails problem { has_problem(layout, order, problem) }
+
   var choices = Map<Str, read Component>()
   add_choices(layout, edit choices)
   for name in order {
@@ -13,6 +17,27 @@ pub fn check(layout: Component, order: [Text]) {
 
 fn add_choices(component: Component, edit choices: Map<Str, read Component>) {
   from component
+
+  // A choice that's already there has been checked, unless this component is inside it.
+  proved require every _, known in choices {
+    node_count(known) > node_count(component) or is_checked(known, choices)
+  }
+
+  claim every name, known in old choices { choices.get(name) == known }
+  claim every name, known in choices {
+    (old choices).has(name) or (contains(component, known) and is_named(known, name))
+  }
+
+  claim if succeeds { is_checked(component, choices) }
+  claim if succeeds {
+    every name, known in choices { (old choices).has(name) or is_checked(known, choices) }
+  }
+
+  claim if fails problem {
+    any part: Component {
+      contains(component, part) and is_refused(part, choices, problem)
+    }
+  }
 
   if component.kind is :choice(name, alternative_names) {
     if choices.get(name) is some(earlier) {
@@ -29,5 +54,44 @@ fn add_choices(component: Component, edit choices: Map<Str, read Component>) {
     choices[name] = component
   }
 
-  for child in component.children { add_choices(child, edit choices) }
+  prove contains(component, component)
+  spec before = choices
+  for at, child in component.children {
+    invariant every name, known in before { choices.get(name) == known }
+    invariant every name, known in choices {
+      before.has(name)
+        or (contains(component, known) and is_named(known, name) and is_checked(known, choices))
+    }
+
+    invariant every done in 0..at { is_checked(component.children[done], choices) }
+
+    prove every part: Component {
+      if contains(child, part) { contains(component, part) }
+    }
+
+    add_choices(child, edit choices)
+  }
+}
+
+// Every choice in a component is the one that's recorded for its name, and repeats no alternative.
+spec fn is_checked(component: Component, choices: Map<Str, read Component>) -> Bool {
+  every part: Component {
+    if contains(component, part) and part.kind is :choice(name, alternative_names) {
+      choices.get(name) == part and are_distinct(alternative_names)
+    }
+  }
+}
+
+spec fn is_refused(part: Component, choices: Map<Str, read Component>, problem: Problem) -> Bool {
+  part.kind is :choice(name, alternative_names) and match problem {
+    :conflicting_choices(own) => own == name and choices.get(name) is some(known) and known != part
+    :repeated_alternative(own) => own == name and not are_distinct(alternative_names)
+    else => false
+  }
+}
+
+spec fn node_count(component: Component) -> Int {
+  claim result > 0
+
+  1 + component.children.sum(child => node_count(child))
 }

@@ -2,11 +2,12 @@
 
 import ./component { Component, Content, Kind }
 import ./meaning {
-  is_best_pick, is_dead_end, is_plan_of, keeps_to_order, largest, least_width, shown_width,
-  side_by_side, smallest, takes_its_turns, widths_at,
+  is_best_pick, is_dead_end, is_plan_of, keeps_to_order, largest, least_width, richest_width,
+  shown_width, side_by_side, smallest, takes_its_turns, widths_at,
 }
 import ./problem { Miscount, Problem }
 import ./staircase { Stage, Staircase, Step, Width }
+import ./validity { can_be_planned, contains, is_at_fault }
 
 // A component, with how it narrows.
 pub data Plan { kind: Kind, children: List<Plan>, stairs: Staircase }
@@ -19,6 +20,17 @@ pub fn Plan.new(component: Component, order: [Text]) -> Plan {
 
   claim if succeeds { result.stairs.last().stage <= order.size }
   claim if succeeds { result.width_at(order.size) == least_width(component) }
+  claim if succeeds {
+    every part: Component {
+      if contains(component, part) { can_be_planned(part, order) }
+    }
+  }
+
+  claim if fails problem {
+    any part: Component {
+      contains(component, part) and is_at_fault(part, order, problem)
+    }
+  }
 
   var children = List<Plan>()
   for at, child in component.children {
@@ -32,9 +44,21 @@ pub fn Plan.new(component: Component, order: [Text]) -> Plan {
       every stage in 0..=order.size { plan.width_at(stage) == shown_width(plan, stage) }
     }
 
+    invariant every done in 0..at {
+      every part: Component {
+        if contains(component.children[done], part) { can_be_planned(part, order) }
+      }
+    }
+
+    prove every part: Component {
+      if contains(child, part) { contains(component, part) }
+    }
+
     children.push(Plan.new(child, order))
   }
 
+  prove contains(component, component)
+  prove widths_at(children, 0) == component.children.map(child => richest_width(child))
   prove widths_at(children, order.size) == component.children.map(child => least_width(child))
   prove every stage in 0..=order.size {
     widths_at(children, stage) == children.map(child => shown_width(child, stage))
@@ -53,6 +77,12 @@ pub fn Plan.new(component: Component, order: [Text]) -> Plan {
 pub fn Plan.width_at(self, stage: Stage) -> Width { @stairs.at(stage).width }
 
 fn row_stairs(children: [Plan], gap: Width, last_stage: Stage) -> Staircase {
+  claim if side_by_side(widths_at(children, 0), gap) > Int.max_value() {
+    fails :too_wide
+  } else {
+    succeeds
+  }
+
   claim if succeeds { result.last().stage <= last_stage }
   claim if succeeds {
     every stage in 0..=last_stage {
@@ -67,6 +97,7 @@ fn row_stairs(children: [Plan], gap: Width, last_stage: Stage) -> Staircase {
       stairs.at(done).width == side_by_side(widths_at(children, done), gap)
     }
 
+    proof never_widens(children, gap, 0, stage)
     proof never_widens(children, gap, stage - 1, stage)
     stairs.descend(Step { stage, width: row_width(children, gap, stage) })
   }
@@ -76,7 +107,8 @@ fn row_stairs(children: [Plan], gap: Width, last_stage: Stage) -> Staircase {
 
 // A child with no width isn't there, so it gets no gap.
 fn row_width(children: [Plan], gap: Width, stage: Stage) -> Width {
-  claim if succeeds { result == side_by_side(widths_at(children, stage), gap) }
+  spec exact = side_by_side(widths_at(children, stage), gap)
+  claim if exact > Int.max_value() { fails :too_wide } else { succeeds and result == exact }
 
   var total: Width = 0
   for child in children {
@@ -117,6 +149,19 @@ fn stack_width(children: [Plan], stage: Stage) -> Width {
 }
 
 fn choice_stairs(name: Str, alternatives: [Plan], order: [Text]) -> Staircase {
+  spec named = order.count(turn => turn == name)
+  claim succeeds == (named == alternatives.size - 1)
+  claim if fails problem {
+    if alternatives.is_empty() {
+      problem is :no_alternatives(own) and own == name
+    } else {
+      problem is :miscounted(counts)
+        and counts.choice == name
+        and counts.expected == alternatives.size - 1
+        and counts.found == named
+    }
+  }
+
   claim if succeeds { result.last().stage <= order.size }
   claim if succeeds { keeps_to_order(result, name, alternatives.size, order) }
   claim if succeeds { takes_its_turns(result, name, alternatives, order) }
