@@ -9,8 +9,9 @@ import ./names
 import ./plan { Plan }
 import ./problem
 import ./ranges as spans
+import ./reading { one_form_for_a_name, shows }
 import ./staircase { Stage }
-import ./validity { has_problem, is_valid }
+import ./validity { has_clear_names, has_problem, is_valid }
 
 pub type Width = staircase.Width
 pub type Component = tree.Component
@@ -68,8 +69,19 @@ pub fn alternative(name: Str, take component: Component) -> Alternative {
 }
 
 // Says how to arrange one layout at every width. Its `ranges` go from the widest to the narrowest.
-pub type Table { plan: Plan, pub readonly ranges: List<Range> }
+pub type Table {
+  plan: Plan,
+  pub readonly ranges: List<Range>,
+
+  // What it was made from, for the claims alone.
+  internal readonly layout: ProofOnly<Component>,
+  order: ProofOnly<List<Text>>,
+}
   claim spans.is_tiling(@ranges)
+  claim spans.are_ranges_of(@ranges, @plan.stairs)
+  claim has_clear_names(@layout)
+  claim @order.size <= Size.max_items() and is_plan_of(@plan, @layout, @order)
+  claim @plan.stairs.last().stage <= @order.size
 
 // `order` says what to give up first. Each entry names a choice, and lets it go on to its next
 // alternative, so a choice with three alternatives is named twice.
@@ -78,6 +90,7 @@ pub fn Table.new(layout: Component, order: [Text]) -> Table fails Problem {
   claim succeeds == is_valid(layout, order)
   claim if fails reason { has_problem(layout, order, reason) }
 
+  claim if succeeds { result.layout == layout and result.order == order }
   claim if succeeds { is_plan_of(result.plan, layout, order) }
   claim if succeeds {
     every width: Width { result.stage_for(width) <= order.size }
@@ -130,7 +143,7 @@ pub fn Table.new(layout: Component, order: [Text]) -> Table fails Problem {
   names.check(layout, order)
   plan = Plan.new(layout, order)
   ranges = spans.ranges_of(plan.stairs)
-  Table { plan, ranges }
+  Table { plan, ranges, layout: proof_only(layout), order: proof_only(order) }
 }
 
 // Returns the range that a width is in.
@@ -144,8 +157,25 @@ pub fn Table.range_at(self, width: Width) -> Range {
 // Maps the name of each choice that's on screen at a width to the name of the alternative that it
 // shows, in reading order. A choice inside an alternative that isn't shown has no entry.
 pub fn Table.alternatives_at(self, width: Width) -> Map<Text, Text> {
+  // It gives just what the plan picks, for every copy of every choice on screen.
+  claim every name: Text {
+    every form: Text {
+      (result.get(name) == form) == shows(@plan, @stage_for(width), name, form)
+    }
+  }
+
   var shown = Map<Text, Text>()
   @plan.add_alternatives(@stage_for(width), edit shown)
+  prove @stage_for(width) <= @order.size
+  prove every name, form in shown { shows(@plan, @stage_for(width), name, form) }
+  prove every name: Text {
+    every form: Text {
+      if shows(@plan, @stage_for(width), name, form) { shown.get(name) == form }
+    }
+  } by {
+    one_form_for_a_name(@plan, @layout, @order, @stage_for(width), name, form, shown[name])
+  }
+
   shown
 }
 

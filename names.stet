@@ -2,7 +2,9 @@
 
 import ./component { Component }
 import ./problem { Problem }
-import ./validity { are_distinct, contains, has_choice, has_clear_names, has_problem, is_named }
+import ./validity {
+  are_distinct, contains, has_choice, has_clear_names, has_problem, is_named, node_count,
+}
 
 pub fn check(layout: Component, order: [Text]) {
   claim succeeds == (has_clear_names(layout) and every name in order { has_choice(layout, name) })
@@ -88,10 +90,4 @@ spec fn is_refused(part: Component, choices: Map<Str, read Component>, problem: 
     :repeated_alternative(own) => own == name and not are_distinct(alternative_names)
     else => false
   }
-}
-
-spec fn node_count(component: Component) -> Int {
-  claim result > 0
-
-  1 + component.children.sum(child => node_count(child))
 }

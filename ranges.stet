@@ -13,12 +13,7 @@ pub fn Range.has(self, width: Width) -> Bool { @min_width <= width <= (@max_widt
 // the last step.
 pub fn ranges_of(stairs: Staircase) -> List<Range> {
   claim is_tiling(result)
-  claim result.size == stairs.steps.size + if stairs.last().width > 0 { 1 } else { 0 }
-  claim every at, range in result {
-    range.overflows == (at == stairs.steps.size)
-      and range.needed_width == stairs.steps[min(at, stairs.steps.size - 1)].width
-      and range.min_width == if range.overflows { 0 } else { range.needed_width }
-  }
+  claim are_ranges_of(result, stairs)
 
   var ranges = List<Range>()
   for at, step in stairs.steps {
@@ -37,6 +32,15 @@ pub fn ranges_of(stairs: Staircase) -> List<Range> {
   }
 
   ranges
+}
+
+pub spec fn are_ranges_of(ranges: [Range], stairs: Staircase) -> Bool {
+  ranges.size == stairs.steps.size + (if stairs.last().width > 0 { 1 } else { 0 })
+    and every at, range in ranges {
+      range.overflows == (at == stairs.steps.size)
+        and range.needed_width == stairs.steps[min(at, stairs.steps.size - 1)].width
+        and range.min_width == if range.overflows { 0 } else { range.needed_width }
+    }
 }
 
 // The ranges go down to 0 from no limit, and each ends just where the one before it begins.

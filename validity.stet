@@ -79,3 +79,9 @@ pub spec fn is_named(part: Component, name: Str) -> Bool {
 }
 
 pub spec fn are_distinct(names: [Text]) -> Bool { names.all_distinct(name => name) }
+
+pub spec fn node_count(component: Component) -> Int {
+  claim result > 0
+
+  1 + component.children.sum(child => node_count(child))
+}

@@ -1,0 +1,120 @@
+// Links what a plan picks to the arrangement that a caller reads out of it. None of this runs.
+
+import ./component { Component }
+import ./meaning { is_best_pick, is_plan_of, shown_width, widths_at }
+import ./plan { Plan }
+import ./staircase { Stage }
+import ./validity { contains, has_clear_names, node_count }
+
+// At a stage, a choice of this name is on screen, and has picked the alternative named `form`.
+pub spec fn shows(plan: Plan, stage: Stage, name: Text, form: Text) -> Bool {
+  picks(plan, stage, name, form) or any at, child in plan.children {
+    (plan.kind is not :choice(_, _) or plan.stairs.at(stage).pick == at)
+      and shows(child, stage, name, form)
+  }
+}
+
+// The same, of the plan's own root.
+pub spec fn picks(plan: Plan, stage: Stage, name: Text, form: Text) -> Bool {
+  plan.kind is :choice(own, alternative_names)
+    and own == name
+    and alternative_names.get(plan.stairs.at(stage).pick) == form
+}
+
+// Copies of a choice are planned apart, and still pick alike at every stage.
+pub proof fn copies_agree(
+  one: Plan,
+  other: Plan,
+  component: Component,
+  order: [Text],
+  stage: Stage,
+) {
+  require is_plan_of(one, component, order),
+    is_plan_of(other, component, order),
+    stage <= order.size
+  decreases (node_count(component), stage)
+  claim shown_width(one, stage) == shown_width(other, stage)
+  claim if component.kind is :choice(_, _) {
+    one.stairs.at(stage).pick == other.stairs.at(stage).pick
+  }
+
+  prove every at, child in component.children {
+    shown_width(one.children[at], stage) == shown_width(other.children[at], stage)
+  } by {
+    copies_agree(one.children[at], other.children[at], child, order, stage)
+  }
+
+  prove one.children.map(child => shown_width(child, stage))
+    == other.children.map(child => shown_width(child, stage))
+
+  if component.kind is :choice(name, _) and stage > 0 {
+    copies_agree(one, other, component, order, stage - 1)
+    widths = widths_at(one.children, stage)
+    least = widths_at(one.children, order.size)
+    prove widths == widths_at(other.children, stage)
+    prove least == widths_at(other.children, order.size)
+    turns = order[..stage].count(turn => turn == name)
+    before = one.stairs.at(stage - 1).pick
+    prove is_best_pick(one.stairs.at(stage).pick, before, turns, widths, least)
+    prove is_best_pick(other.stairs.at(stage).pick, before, turns, widths, least)
+    prove one.stairs.at(stage).pick == other.stairs.at(stage).pick
+  }
+}
+
+// Whatever is shown was picked by the plan of some choice in the layout.
+proof fn shown_by_a_part(
+  plan: Plan,
+  component: Component,
+  order: [Text],
+  stage: Stage,
+  name: Text,
+  form: Text,
+) {
+  require is_plan_of(plan, component, order), shows(plan, stage, name, form)
+  claim any part: Component {
+    contains(component, part) and any own: Plan {
+      is_plan_of(own, part, order) and picks(own, stage, name, form)
+    }
+  }
+
+  prove contains(component, component)
+
+  if not picks(plan, stage, name, form) {
+    at = plan.children.find_where(child => shows(child, stage, name, form)) else return
+    shown_by_a_part(plan.children[at], component.children[at], order, stage, name, form)
+    prove every part: Component {
+      if contains(component.children[at], part) { contains(component, part) }
+    }
+  }
+}
+
+// A name never stands for two alternatives at once.
+pub proof fn one_form_for_a_name(
+  plan: Plan,
+  layout: Component,
+  order: [Text],
+  stage: Stage,
+  name: Text,
+  form: Text,
+  other_form: Text,
+) {
+  require is_plan_of(plan, layout, order), has_clear_names(layout), stage <= order.size
+  require shows(plan, stage, name, form), shows(plan, stage, name, other_form)
+  claim form == other_form
+
+  shown_by_a_part(plan, layout, order, stage, name, form)
+  shown_by_a_part(plan, layout, order, stage, name, other_form)
+  prove every part: Component {
+    every one: Plan {
+      every other: Plan {
+        if is_plan_of(one, part, order)
+            and is_plan_of(other, part, order)
+            and part.kind is :choice(_, _) {
+          one.stairs.at(stage).pick == other.stairs.at(stage).pick
+        }
+      }
+    }
+  } by {
+    copies_agree(one, other, part, order, stage)
+  }
+}
