@@ -3,13 +3,14 @@
 
 pub module
 
+import ./arrangement { is_complete, is_on_screen, width_of }
 import ./component as tree
 import ./meaning { is_plan_of, least_width, shown_width }
 import ./names
 import ./plan { Plan }
 import ./problem
 import ./ranges as spans
-import ./reading { one_form_for_a_name, shows }
+import ./reading { draws_the_plan, one_form_for_a_name, shows }
 import ./staircase { Stage }
 import ./validity { has_clear_names, has_problem, is_valid }
 
@@ -148,6 +149,7 @@ pub fn Table.new(layout: Component, order: [Text]) -> Table fails Problem {
 
 // Returns the range that a width is in.
 pub fn Table.range_at(self, width: Width) -> Range {
+  claim never panics
   claim result.min_width <= width <= (result.max_width else width)
   claim @ranges.has(result)
 
@@ -157,6 +159,15 @@ pub fn Table.range_at(self, width: Width) -> Range {
 // Maps the name of each choice that's on screen at a width to the name of the alternative that it
 // shows, in reading order. A choice inside an alternative that isn't shown has no entry.
 pub fn Table.alternatives_at(self, width: Width) -> Map<Text, Text> {
+  claim never panics except ["deep recursion"]
+
+  // Each choice on screen gets one of its alternatives, and nothing else is listed.
+  claim is_complete(@layout, result)
+  claim every name: Text { result.has(name) == is_on_screen(@layout, result, name) }
+
+  // Drawn that way, the layout needs just the width that its range says.
+  claim width_of(@layout, result) == @range_at(width).needed_width
+
   // It gives just what the plan picks, for every copy of every choice on screen.
   claim every name: Text {
     every form: Text {
@@ -176,6 +187,7 @@ pub fn Table.alternatives_at(self, width: Width) -> Map<Text, Text> {
     one_form_for_a_name(@plan, @layout, @order, @stage_for(width), name, form, shown[name])
   }
 
+  proof draws_the_plan(shown, @plan, @layout, @order, @stage_for(width))
   shown
 }
 

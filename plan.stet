@@ -1,6 +1,6 @@
 // Works out each component's staircase from those of its children, from the leaves upward.
 
-import ./component { Component, Content, Kind }
+import ./component { Component, Content, Kind, suits }
 import ./meaning {
   is_best_pick, is_dead_end, is_plan_of, keeps_to_order, largest, least_width, richest_width,
   shown_width, side_by_side, smallest, takes_its_turns, widths_at,
@@ -11,7 +11,13 @@ import ./staircase { Stage, Staircase, Step, Width }
 import ./validity { can_be_planned, contains, is_at_fault }
 
 // A component, with how it narrows.
-pub data Plan { kind: Kind, children: List<Plan>, stairs: Staircase }
+pub type Plan {
+  pub readonly kind: Kind,
+  pub readonly children: List<Plan>,
+  pub readonly stairs: Staircase,
+}
+  claim suits(@kind, @children.size)
+  claim if @kind is :choice(_, _) { @stairs.last().pick < @children.size }
 
 pub fn Plan.new(component: Component, order: [Text]) -> Plan {
   claim if succeeds { is_plan_of(result, component, order) }

@@ -1,5 +1,6 @@
 // Links what a plan picks to the arrangement that a caller reads out of it. None of this runs.
 
+import ./arrangement { Arrangement, is_complete, is_on_screen, pick_in, shows_child, width_of }
 import ./component { Component }
 import ./meaning { is_best_pick, is_plan_of, shown_width, widths_at }
 import ./plan { Plan }
@@ -19,6 +20,14 @@ pub spec fn picks(plan: Plan, stage: Stage, name: Text, form: Text) -> Bool {
   plan.kind is :choice(own, alternative_names)
     and own == name
     and alternative_names.get(plan.stairs.at(stage).pick) == form
+}
+
+pub spec fn has_picks_of(shown: Arrangement, plan: Plan, stage: Stage) -> Bool {
+  every name: Text {
+    every form: Text {
+      if shows(plan, stage, name, form) { shown.get(name) == form }
+    }
+  }
 }
 
 // Copies of a choice are planned apart, and still pick alike at every stage.
@@ -116,5 +125,78 @@ pub proof fn one_form_for_a_name(
     }
   } by {
     copies_agree(one, other, part, order, stage)
+  }
+}
+
+// An arrangement that has a plan's picks draws what the plan shows: it has the same choices on
+// screen, and the same width.
+pub proof fn draws_the_plan(
+  shown: Arrangement,
+  plan: Plan,
+  component: Component,
+  order: [Text],
+  stage: Stage,
+) {
+  require is_plan_of(plan, component, order), stage <= order.size
+  require has_picks_of(shown, plan, stage), has_clear_names(component)
+  claim is_complete(component, shown)
+  claim width_of(component, shown) == shown_width(plan, stage)
+  claim every name: Text {
+    is_on_screen(component, shown, name) == any form: Text { shows(plan, stage, name, form) }
+  }
+
+  same_children(shown, plan, component, order, stage)
+  prove every at, child in component.children {
+    if shows_child(component, shown, at) {
+      is_complete(child, shown)
+        and width_of(child, shown) == shown_width(plan.children[at], stage)
+        and every name: Text {
+          is_on_screen(child, shown, name)
+            == any form: Text { shows(plan.children[at], stage, name, form) }
+        }
+    }
+  } by {
+    draws_the_plan(shown, plan.children[at], child, order, stage)
+  }
+
+  if component.kind is :choice(name, alternative_names) {
+    prove shows(plan, stage, name, alternative_names[plan.stairs.at(stage).pick])
+  } else {
+    prove component.children.map(child => width_of(child, shown))
+      == plan.children.map(child => shown_width(child, stage))
+  }
+}
+
+// It goes into the same children as the plan does, and has their picks too.
+proof fn same_children(
+  shown: Arrangement,
+  plan: Plan,
+  component: Component,
+  order: [Text],
+  stage: Stage,
+) {
+  require is_plan_of(plan, component, order), stage <= order.size
+  require has_picks_of(shown, plan, stage), has_clear_names(component)
+  claim if component.kind is :choice(_, _) {
+    pick_in(shown, component) == plan.stairs.at(stage).pick
+  }
+
+  claim every at, child in component.children {
+    if shows_child(component, shown, at) {
+      has_picks_of(shown, plan.children[at], stage) and has_clear_names(child)
+    }
+  }
+
+  prove contains(component, component)
+
+  if component.kind is :choice(name, alternative_names) {
+    prove shows(plan, stage, name, alternative_names[plan.stairs.at(stage).pick])
+    prove pick_in(shown, component) == plan.stairs.at(stage).pick
+  }
+
+  prove every child in component.children {
+    every part: Component {
+      if contains(child, part) { contains(component, part) }
+    }
   }
 }
