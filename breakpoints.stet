@@ -71,12 +71,12 @@ pub fn alternative(name: Str, take component: Component) -> Alternative {
 
 // Says how to arrange one layout at every width. Its `ranges` go from the widest to the narrowest.
 pub type Table {
-  plan: Plan,
+  internal readonly plan: Plan,
   pub readonly ranges: List<Range>,
 
   // What it was made from, for the claims alone.
   internal readonly layout: ProofOnly<Component>,
-  order: ProofOnly<List<Text>>,
+  internal readonly order: ProofOnly<List<Text>>,
 }
   claim spans.is_tiling(@ranges)
   claim spans.are_ranges_of(@ranges, @plan.stairs)
@@ -212,4 +212,4 @@ pub fn Table.unused(self) -> List<(Text, Text)> {
   all.difference(used).keys()
 }
 
-fn Table.stage_for(self, width: Width) -> Stage { @plan.stairs.for_width(width).stage }
+internal fn Table.stage_for(self, width: Width) -> Stage { @plan.stairs.for_width(width).stage }

@@ -4,6 +4,8 @@ import ./arrangement { Arrangement, is_complete, pick_in, shows_child, width_of 
 import ./breakpoints { Table, Width }
 import ./component { Component }
 import ./meaning { least_width }
+import ./reading { never_goes_back }
+import ./validity { contains }
 
 // What I'm told to show fits, unless its range is marked as overflowing.
 pub proof fn what_is_shown_fits(table: Table, width: Width) {
@@ -23,6 +25,29 @@ pub proof fn nothing_fits_an_overflow(table: Table, width: Width, any_way: Arran
   claim width_of(table.layout, any_way) > width
 
   none_is_narrower(table.layout, any_way)
+}
+
+// Narrowing never brings back a richer alternative, even if a choice was off screen in between.
+pub proof fn narrowing_restores_nothing(
+  table: Table,
+  choice: Component,
+  narrow: Width,
+  wide: Width,
+) {
+  require contains(table.layout, choice), narrow <= wide
+  claim if pick_in(table.alternatives_at(wide), choice) is some(before)
+      and pick_in(table.alternatives_at(narrow), choice) is some(after) {
+    after >= before
+  }
+
+  never_goes_back(
+    table.plan,
+    table.layout,
+    table.order,
+    choice,
+    table.stage_for(wide),
+    table.stage_for(narrow),
+  )
 }
 
 // The layout switches only when what it's showing stops fitting, and to something that fits.

@@ -113,7 +113,47 @@ pub proof fn one_form_for_a_name(
 
   shown_by_a_part(plan, layout, order, stage, name, form)
   shown_by_a_part(plan, layout, order, stage, name, other_form)
-  prove every part: Component {
+  all_copies_agree(order, stage)
+}
+
+// What a choice shows at a later stage is no richer, whichever of its copies are on screen.
+pub proof fn never_goes_back(
+  plan: Plan,
+  layout: Component,
+  order: [Text],
+  choice: Component,
+  stage: Stage,
+  later: Stage,
+) {
+  require is_plan_of(plan, layout, order),
+    has_clear_names(layout),
+    contains(layout, choice),
+    stage <= later <= order.size
+  claim if choice.kind is :choice(name, forms) {
+    every before, form in forms {
+      every after, later_form in forms {
+        if shows(plan, stage, name, form) and shows(plan, later, name, later_form) {
+          before <= after
+        }
+      }
+    }
+  }
+
+  :choice(name, forms) = choice.kind else return
+  all_copies_agree(order, stage)
+  prove every before, form in forms {
+    every after, later_form in forms {
+      if shows(plan, stage, name, form) and shows(plan, later, name, later_form) { before <= after }
+    }
+  } by {
+    shown_by_a_part(plan, layout, order, stage, name, form)
+    shown_by_a_part(plan, layout, order, later, name, later_form)
+  }
+}
+
+proof fn all_copies_agree(order: [Text], stage: Stage) {
+  require stage <= order.size
+  claim every part: Component {
     every one: Plan {
       every other: Plan {
         if is_plan_of(one, part, order)

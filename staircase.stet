@@ -56,15 +56,3 @@ pub fn Staircase.for_width(self, width: Width) -> Step {
 
   @steps[min(@steps.partition_point(step => step.width > width), @steps.size - 1)]
 }
-
-// A lookup finds its stage in the whole layout's staircase, and then reads each choice's staircase
-// at that stage.
-pub proof fn narrowing_restores_nothing(
-  whole: Staircase,
-  choice: Staircase,
-  narrow: Width,
-  wide: Width,
-) {
-  require narrow <= wide
-  claim choice.at(whole.for_width(narrow).stage).pick >= choice.at(whole.for_width(wide).stage).pick
-}
