@@ -1,7 +1,7 @@
 // Says what an arrangement means to the caller who draws it, for the claims to use. It's all in
 // terms of the layout and of names, and knows nothing of plans or stages. None of this runs.
 
-import ./component { Component }
+import ./component { Component, Content }
 import ./meaning { largest, side_by_side }
 
 // The name of the alternative that each choice shows, by the choice's name.
@@ -43,5 +43,26 @@ pub spec fn width_of(component: Component, shown: Arrangement) -> Int {
     :row(gap) => side_by_side(widths, gap)
     :stack => largest(widths)
     :choice(_, _) => if pick_in(shown, component) is some(pick) { widths[pick] } else { 0 }
+  }
+}
+
+// The content that sets that width, in reading order: all of a row, and the widest of a stack.
+pub spec fn setters_of(component: Component, shown: Arrangement) -> [Content] {
+  width = width_of(component, shown)
+  if width == 0 { return [] }
+
+  match component.kind {
+    :content(content) => [content]
+    :row(_) => component.children.flat_map(child => setters_of(child, shown))
+    :stack => component.children.flat_map(child => if width_of(child, shown) == width {
+      setters_of(child, shown)
+    } else {
+      []
+    })
+    :choice(_, _) => if pick_in(shown, component) is some(pick) {
+      setters_of(component.children[pick], shown)
+    } else {
+      []
+    }
   }
 }

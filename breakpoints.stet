@@ -3,14 +3,16 @@
 
 pub module
 
-import ./arrangement { is_complete, is_on_screen, width_of }
+import ./arrangement { is_complete, is_on_screen, setters_of, width_of }
 import ./component as tree
 import ./meaning { is_plan_of, least_width, shown_width }
 import ./names
 import ./plan { Plan }
 import ./problem
 import ./ranges as spans
-import ./reading { draws_the_plan, one_form_for_a_name, shows }
+import ./reading {
+  draws_the_plan, has_picks_of, one_form_for_a_name, same_setters, setters_at, shows,
+}
 import ./staircase { Stage }
 import ./validity { has_clear_names, has_problem, is_valid }
 
@@ -195,6 +197,17 @@ pub fn Table.alternatives_at(self, width: Width) -> Map<Text, Text> {
 // everything in a row, and the widest in a stack, with any ties. So to learn what's responsible for
 // a threshold, pass the threshold itself, which is a range's `min_width`.
 pub fn Table.responsible_at(self, width: Width) -> List<Content> {
+  claim never panics except ["deep recursion"]
+  claim result == setters_of(@layout, @alternatives_at(width))
+
+  prove every shown: Map<Text, Text> {
+    if has_picks_of(shown, @plan, @stage_for(width)) {
+      setters_of(@layout, shown) == setters_at(@plan, @stage_for(width))
+    }
+  } by {
+    same_setters(shown, @plan, @layout, @order, @stage_for(width))
+  }
+
   var found = List<Content>()
   @plan.add_responsible(@stage_for(width), edit found)
   found

@@ -6,7 +6,7 @@ import ./meaning {
   shown_width, side_by_side, smallest, takes_its_turns, widths_at,
 }
 import ./problem { Miscount, Problem }
-import ./reading { shows }
+import ./reading { setters_at, shows }
 import ./staircase { Stage, Staircase, Step, Width }
 import ./validity { can_be_planned, contains, is_at_fault }
 
@@ -313,6 +313,8 @@ pub fn Plan.add_alternatives(self, stage: Stage, edit shown: Map<Text, Text>) {
 
 // Adds the content that sets this component's width at a stage, in reading order.
 pub fn Plan.add_responsible(self, stage: Stage, edit found: List<Content>) {
+  claim found == old found + setters_at(self, stage)
+
   step = @stairs.at(stage)
   if step.width == 0 { return }
 

@@ -1,7 +1,9 @@
 // Links what a plan picks to the arrangement that a caller reads out of it. None of this runs.
 
-import ./arrangement { Arrangement, is_complete, is_on_screen, pick_in, shows_child, width_of }
-import ./component { Component }
+import ./arrangement {
+  Arrangement, is_complete, is_on_screen, pick_in, setters_of, shows_child, width_of,
+}
+import ./component { Component, Content }
 import ./meaning { is_best_pick, is_plan_of, shown_width, widths_at }
 import ./plan { Plan }
 import ./staircase { Stage }
@@ -238,5 +240,47 @@ proof fn same_children(
     every part: Component {
       if contains(child, part) { contains(component, part) }
     }
+  }
+}
+
+// The content that sets a plan's width at a stage, going by the widths that it has stored.
+pub spec fn setters_at(plan: Plan, stage: Stage) -> [Content] {
+  step = plan.stairs.at(stage)
+  if step.width == 0 { return [] }
+
+  match plan.kind {
+    :content(content) => [content]
+    :row(_) => plan.children.flat_map(child => setters_at(child, stage))
+    :stack => plan.children.flat_map(child => if child.stairs.at(stage).width == step.width {
+      setters_at(child, stage)
+    } else {
+      []
+    })
+    :choice(_, _) => setters_at(plan.children[step.pick], stage)
+  }
+}
+
+// That's the content that sets the width of the arrangement which a caller is given.
+pub proof fn same_setters(
+  shown: Arrangement,
+  plan: Plan,
+  component: Component,
+  order: [Text],
+  stage: Stage,
+) {
+  require is_plan_of(plan, component, order), stage <= order.size
+  require has_picks_of(shown, plan, stage), has_clear_names(component)
+  claim setters_of(component, shown) == setters_at(plan, stage)
+
+  draws_the_plan(shown, plan, component, order, stage)
+  same_children(shown, plan, component, order, stage)
+  prove every at, child in component.children {
+    if shows_child(component, shown, at) {
+      setters_of(child, shown) == setters_at(plan.children[at], stage)
+        and width_of(child, shown) == plan.children[at].stairs.at(stage).width
+    }
+  } by {
+    draws_the_plan(shown, plan.children[at], child, order, stage)
+    same_setters(shown, plan.children[at], child, order, stage)
   }
 }
