@@ -1,10 +1,11 @@
 // The rules in NOTES.md, as they hold for what a caller is given by any table.
 
-import ./arrangement { Arrangement, is_complete, pick_in, shows_child, width_of }
+import ./arrangement { Arrangement, is_complete, pick_in, setters_of, shows_child, width_of }
 import ./breakpoints { Table, Width }
-import ./component { Component }
+import ./component { Component, Content }
 import ./meaning { least_width }
 import ./reading { never_goes_back }
+import ./resizing { narrower_content, wider_content, width_if }
 import ./validity { contains }
 
 // What I'm told to show fits, unless its range is marked as overflowing.
@@ -55,6 +56,35 @@ pub proof fn every_switch_saves_width(table: Table, width: Width) {
   require width > 0, table.alternatives_at(width - 1) != table.alternatives_at(width)
   claim width_of(table.layout, table.alternatives_at(width)) == width
   claim width_of(table.layout, table.alternatives_at(width - 1)) < width
+}
+
+// No content is blamed wrongly: making what's named any wider would raise the threshold.
+pub proof fn named_content_matters(table: Table, width: Width, content: Content, wider: Width) {
+  require table.responsible_at(width).has(content), wider > content.min_width
+  claim width_if(table.layout, table.alternatives_at(width), content, wider)
+    > table.range_at(width).needed_width
+
+  prove every shown: Arrangement {
+    if setters_of(table.layout, shown).has(content) {
+      width_if(table.layout, shown, content, wider) > width_of(table.layout, shown)
+    }
+  } by {
+    wider_content(table.layout, shown, content, wider)
+  }
+}
+
+// No cause is missed: shortening content that isn't named, even to nothing, wouldn't lower it.
+pub proof fn other_content_does_not(table: Table, width: Width, content: Content, narrower: Width) {
+  require not table.responsible_at(width).has(content), narrower <= content.min_width
+  claim width_if(table.layout, table.alternatives_at(width), content, narrower)
+    == table.range_at(width).needed_width
+
+  prove every shown: Arrangement {
+    setters_of(table.layout, shown).has(content)
+      or width_if(table.layout, shown, content, narrower) == width_of(table.layout, shown)
+  } by {
+    narrower_content(table.layout, shown, content, narrower)
+  }
 }
 
 proof fn none_is_narrower(component: Component, shown: Arrangement) {
