@@ -11,10 +11,11 @@ import ./plan { Plan }
 import ./problem
 import ./ranges as spans
 import ./reading {
-  draws_the_plan, has_picks_of, one_form_for_a_name, same_setters, setters_at, shows,
+  draws_the_plan, has_picks_of, one_form_for_a_name, plan_offers, same_offers, same_setters,
+  setters_at, shows,
 }
 import ./staircase { Stage }
-import ./validity { has_clear_names, has_problem, is_valid }
+import ./validity { has_clear_names, has_problem, is_valid, offers }
 
 pub type Width = staircase.Width
 pub type Component = tree.Component
@@ -216,10 +217,44 @@ pub fn Table.responsible_at(self, width: Width) -> List<Content> {
 // Returns each alternative that no width shows, as the name of its choice and then its own name.
 // A translation that makes a short label longer than the long one turns up here.
 pub fn Table.unused(self) -> List<(Text, Text)> {
+  claim never panics except ["deep recursion"]
+  claim result.all_distinct(named => named)
+  claim every named: (Text, Text) {
+    result.has(named)
+      == (offers(@layout, named.0, named.1)
+        and every width: Width { not shows(@plan, @stage_for(width), named.0, named.1) })
+  }
+
+  prove every named: (Text, Text) {
+    plan_offers(@plan, named.0, named.1) == offers(@layout, named.0, named.1)
+  } by {
+    same_offers(@plan, @layout, @order, named.0, named.1)
+  }
+
+  prove every width: Width {
+    any range in @ranges { @stage_for(width) == @stage_for(range.min_width) }
+  } by {
+    prove @stage_for(width) == @stage_for(@range_at(width).min_width)
+  }
+
   var all = Set<(Text, Text)>(), used = Set<(Text, Text)>()
   @plan.add_all_alternatives(edit all)
-  for range in @ranges {
-    for name, shown in @alternatives_at(range.min_width) { used.add((name, shown)) }
+  for at, range in @ranges {
+    invariant every named: (Text, Text) {
+      used.has(named)
+        == any done in @ranges[..at] { shows(@plan, @stage_for(done.min_width), named.0, named.1) }
+    }
+
+    spec before = used
+    shown = @alternatives_at(range.min_width)
+    for name, form in shown {
+      invariant every named: (Text, Text) {
+        used.has(named)
+          == (before.has(named) or (shown.get(named.0) == named.1 and not _rest.has(named.0)))
+      }
+
+      used.add((name, form))
+    }
   }
 
   all.difference(used).keys()

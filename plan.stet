@@ -6,7 +6,7 @@ import ./meaning {
   shown_width, side_by_side, smallest, takes_its_turns, widths_at,
 }
 import ./problem { Miscount, Problem }
-import ./reading { setters_at, shows }
+import ./reading { plan_offers, setters_at, shows }
 import ./staircase { Stage, Staircase, Step, Width }
 import ./validity { can_be_planned, contains, is_at_fault }
 
@@ -334,7 +334,18 @@ pub fn Plan.add_responsible(self, stage: Stage, edit found: List<Content>) {
 
 // Records the name of every alternative beside that of its choice, in reading order.
 pub fn Plan.add_all_alternatives(self, edit all: Set<(Text, Text)>) {
+  claim every named: (Text, Text) {
+    all.has(named) == ((old all).has(named) or plan_offers(self, named.0, named.1))
+  }
+
   for at, child in @children {
+    invariant every named: (Text, Text) {
+      all.has(named)
+        == ((old all).has(named)
+          or (@kind is :choice(own, forms) and own == named.0 and forms[..at].has(named.1))
+          or any done in @children[..at] { plan_offers(done, named.0, named.1) })
+    }
+
     if @kind is :choice(name, alternative_names) { all.add((name, alternative_names[at])) }
     child.add_all_alternatives(edit all)
   }

@@ -7,7 +7,7 @@ import ./component { Component, Content }
 import ./meaning { is_best_pick, is_plan_of, shown_width, widths_at }
 import ./plan { Plan }
 import ./staircase { Stage }
-import ./validity { contains, has_clear_names, node_count }
+import ./validity { contains, has_clear_names, node_count, offers }
 
 // At a stage, a choice of this name is on screen, and has picked the alternative named `form`.
 pub spec fn shows(plan: Plan, stage: Stage, name: Text, form: Text) -> Bool {
@@ -282,5 +282,22 @@ pub proof fn same_setters(
   } by {
     draws_the_plan(shown, plan.children[at], child, order, stage)
     same_setters(shown, plan.children[at], child, order, stage)
+  }
+}
+
+// What `offers` says of a component, said of a plan.
+pub spec fn plan_offers(plan: Plan, name: Text, form: Text) -> Bool {
+  (plan.kind is :choice(own, forms) and own == name and forms.has(form))
+    or any child in plan.children { plan_offers(child, name, form) }
+}
+
+pub proof fn same_offers(plan: Plan, component: Component, order: [Text], name: Text, form: Text) {
+  require is_plan_of(plan, component, order)
+  claim plan_offers(plan, name, form) == offers(component, name, form)
+
+  prove every at, child in plan.children {
+    plan_offers(child, name, form) == offers(component.children[at], name, form)
+  } by {
+    same_offers(child, component.children[at], order, name, form)
   }
 }

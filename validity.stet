@@ -74,6 +74,12 @@ pub spec fn has_choice(layout: Component, name: Str) -> Bool {
   any part: Component { contains(layout, part) and is_named(part, name) }
 }
 
+// Some choice of this name, on screen or not, has an alternative named `form`.
+pub spec fn offers(component: Component, name: Text, form: Text) -> Bool {
+  (component.kind is :choice(own, forms) and own == name and forms.has(form))
+    or any child in component.children { offers(child, name, form) }
+}
+
 pub spec fn is_named(part: Component, name: Str) -> Bool {
   part.kind is :choice(own, _) and own == name
 }
