@@ -90,6 +90,9 @@ pub type Table {
 // `order` says what to give up first. Each entry names a choice, and lets it go on to its next
 // alternative, so a choice with three alternatives is named twice.
 pub fn Table.new(layout: Component, order: [Text]) -> Table fails Problem {
+  claim terminates
+  claim never panics except ["deep recursion", "deep values"]
+
   // Every valid layout is accepted, and any other is refused for a problem that it really has.
   claim succeeds == is_valid(layout, order)
   claim if fails reason { has_problem(layout, order, reason) }
@@ -162,6 +165,7 @@ pub fn Table.range_at(self, width: Width) -> Range {
 // Maps the name of each choice that's on screen at a width to the name of the alternative that it
 // shows, in reading order. A choice inside an alternative that isn't shown has no entry.
 pub fn Table.alternatives_at(self, width: Width) -> Map<Text, Text> {
+  claim terminates
   claim never panics except ["deep recursion"]
 
   // Each choice on screen gets one of its alternatives, and nothing else is listed.
@@ -198,6 +202,7 @@ pub fn Table.alternatives_at(self, width: Width) -> Map<Text, Text> {
 // everything in a row, and the widest in a stack, with any ties. So to learn what's responsible for
 // a threshold, pass the threshold itself, which is a range's `min_width`.
 pub fn Table.responsible_at(self, width: Width) -> List<Content> {
+  claim terminates
   claim never panics except ["deep recursion"]
   claim result == setters_of(@layout, @alternatives_at(width))
 
@@ -217,6 +222,7 @@ pub fn Table.responsible_at(self, width: Width) -> List<Content> {
 // Returns each alternative that no width shows, as the name of its choice and then its own name.
 // A translation that makes a short label longer than the long one turns up here.
 pub fn Table.unused(self) -> List<(Text, Text)> {
+  claim terminates
   claim never panics except ["deep recursion"]
   claim result.all_distinct(named => named)
   claim every named: (Text, Text) {
