@@ -118,7 +118,13 @@ fn row_width(children: [Plan], gap: Width, stage: Stage) -> Width {
   claim if exact > Int.max_value() { fails :too_wide } else { succeeds and result == exact }
 
   var total: Width = 0
-  for child in children {
+  for at, child in children {
+    spec widths = widths_at(children, stage)
+
+    invariant total == side_by_side(widths[..at], gap)
+
+    // A row is at least as wide as its first few children, so if they overflow, it does.
+    proof start_is_no_wider(widths, gap, at + 1)
     width = child.width_at(stage)
     if width == 0 { continue }
     start = total.checked_add(if total == 0 { 0 } else { gap }) else fail Problem.too_wide
@@ -356,4 +362,9 @@ proof fn never_widens(children: [Plan], gap: Width, earlier: Stage, later: Stage
   claim side_by_side(widths_at(children, later), gap)
     <= side_by_side(widths_at(children, earlier), gap)
   claim largest(widths_at(children, later)) <= largest(widths_at(children, earlier))
+}
+
+proof fn start_is_no_wider(widths: [Int], gap: Width, count: Int) {
+  require 0 <= count <= widths.size
+  claim side_by_side(widths[..count], gap) <= side_by_side(widths, gap)
 }
