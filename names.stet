@@ -56,7 +56,6 @@ fn add_choices(component: Component, edit choices: Map<Str, read Component>) {
     choices[name] = component
   }
 
-  prove contains(component, component)
   spec before = choices
   for at, child in component.children {
     invariant every name, known in before { choices.get(name) == known }

@@ -143,7 +143,6 @@ fn stack_stairs(children: [Plan], last_stage: Stage) -> Staircase {
   var stairs = Staircase.new(stack_width(children, 0))
   for stage in 1..last_stage + 1 {
     invariant stairs.last().stage < stage and stairs.last().pick == 0
-    invariant every done in 0..stage { stairs.at(done).width == largest(widths_at(children, done)) }
 
     proof never_widens(children, 0, stage - 1, stage)
     stairs.descend(Step { stage, width: stack_width(children, stage) })
@@ -293,11 +292,6 @@ pub fn Plan.add_alternatives(self, stage: Stage, edit shown: Map<Text, Text>) {
   match @kind {
     :content(_) | :row(_) | :stack => {
       for at, child in @children {
-        invariant every name, form in shown {
-          (old shown).get(name) == form or shows(self, stage, name, form)
-        }
-
-        invariant every name, _ in old shown { shown.has(name) }
         invariant every done in 0..at {
           every name: Text {
             every form: Text {

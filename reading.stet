@@ -88,14 +88,9 @@ proof fn shown_by_a_part(
     }
   }
 
-  prove contains(component, component)
-
   if not picks(plan, stage, name, form) {
     at = plan.children.find_where(child => shows(child, stage, name, form)) else return
     shown_by_a_part(plan.children[at], component.children[at], order, stage, name, form)
-    prove every part: Component {
-      if contains(component.children[at], part) { contains(component, part) }
-    }
   }
 }
 
@@ -229,17 +224,8 @@ proof fn same_children(
     }
   }
 
-  prove contains(component, component)
-
   if component.kind is :choice(name, alternative_names) {
     prove shows(plan, stage, name, alternative_names[plan.stairs.at(stage).pick])
-    prove pick_in(shown, component) == plan.stairs.at(stage).pick
-  }
-
-  prove every child in component.children {
-    every part: Component {
-      if contains(child, part) { contains(component, part) }
-    }
   }
 }
 
