@@ -155,6 +155,7 @@ pub fn Table.new(layout: Component, order: [Text]) -> Table fails Problem {
 
 // Returns the range that a width is in.
 pub fn Table.range_at(self, width: Width) -> Range {
+  claim terminates
   claim never panics
   claim result.min_width <= width <= (result.max_width else width)
   claim @ranges.has(result)

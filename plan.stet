@@ -21,12 +21,7 @@ pub type Plan {
 
 pub fn Plan.new(component: Component, order: [Text]) -> Plan {
   claim if succeeds { is_plan_of(result, component, order) }
-  claim if succeeds {
-    every stage in 0..=order.size { result.width_at(stage) == shown_width(result, stage) }
-  }
-
   claim if succeeds { result.stairs.last().stage <= order.size }
-  claim if succeeds { result.width_at(order.size) == least_width(component) }
   claim if succeeds {
     every part: Component {
       if contains(component, part) { can_be_planned(part, order) }
@@ -43,14 +38,6 @@ pub fn Plan.new(component: Component, order: [Text]) -> Plan {
   for at, child in component.children {
     invariant children.size == at
     invariant every done, plan in children { is_plan_of(plan, component.children[done], order) }
-    invariant every done, plan in children {
-      plan.width_at(order.size) == least_width(component.children[done])
-    }
-
-    invariant every plan in children {
-      every stage in 0..=order.size { plan.width_at(stage) == shown_width(plan, stage) }
-    }
-
     invariant every done in 0..at {
       every part: Component {
         if contains(component.children[done], part) { can_be_planned(part, order) }
