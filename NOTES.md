@@ -10,11 +10,15 @@
 3. A width is marked as overflowing only if no combination of my alternatives fits it.
 4. Narrowing never brings back a richer alternative.
 5. A concession that saves no width never gets a breakpoint of its own: the layout switches only when what it's showing stops fitting.
-6. Nothing is given up before its turn in my order, and the order is followed no further than the width demands.
+6. Nothing is given up before its turn in my order, no saving is put off once its turn has come, and the order is followed no further than the width demands.
 7. The content that's named for a threshold is what sets it.
+8. An alternative is reported as unused just when no width shows it.
+9. A valid layout is never refused, and a refusal names a problem that the layout really has.
 
 ## Other rules
 - Only choices and their alternatives need distinct names. Content may share a name, and content that's on screen twice is named twice.
 - Content whose width is 0 is never named as responsible, and nor are gaps.
 - A layout that can narrow to 0 has no overflowing range.
+- An alternative that was passed over for being no narrower is taken later, if another concession makes it the narrowest. Of those that tie, the richest is taken.
+- A row is too wide if it doesn't fit in an Int with every choice on its first alternative, even if no width would show that row.
 - If a layout has several problems, one is reported.

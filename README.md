@@ -63,16 +63,27 @@ The order is followed just until the layout fits. A concession that saves no wid
 Making a table, and `unused`, take time in proportion to the number of components times the length of the order. A table for a row of 3,000 choices takes about 0.1 s to make, and one for 30,000 takes 15 s. `range_at` is a binary search, and the other lookups walk what's on screen. Only the stack limits nesting: 100,000 levels worked in a native build, and a million panicked.
 
 ## What's proved
-For every table that's made:
-- Every width is in exactly one range, and `range_at` finds it.
-- One arrangement serves a whole range. It fits at each of those widths, or else the range is marked as overflowing.
-- A width is marked as overflowing exactly when no combination of alternatives fits it.
-- At a narrower width, no choice picks a richer alternative.
+`Table` accepts every layout and order that has none of the problems above. It refuses any other, with a problem that it really has. The calls that describe a layout keep just what they're given.
+
+For every table, at every width:
+- The width is in exactly one range, and `range_at` finds it.
+- `alternatives_at` gives each choice on screen one of its alternatives, and lists nothing else. Copies of a choice agree, and one arrangement serves a whole range.
+- Drawn that way, the layout needs just the range's `needed_width`. It fits, or else the range is marked as overflowing, and it's marked only when no combination of alternatives fits.
+- At a narrower width, no choice shows a richer alternative, even if it was off screen in between.
 - Each breakpoint is where the wider arrangement stops fitting, and below it is a narrower arrangement or the overflow. So a concession that saves no width has no breakpoint of its own.
-- No alternative is given up before its turn, and the order is followed no further than the width demands.
+- Nothing is given up before its turn, and no saving is put off. After each entry of the order, a choice takes the narrowest of the alternatives that are open to it, and the richest if several tie. One is open if its turn has come, it's no richer than the one before, and it wouldn't keep the choice from its narrowest form.
+- The order is followed no further than the width demands, and each entry that narrows the whole layout gets a breakpoint.
+- `responsible_at` gives all of a row and the widest of a stack, in reading order and once for each place. Making any of that content wider would widen the arrangement, and making any other piece narrower wouldn't change its width.
+- `unused` lists each alternative that no width shows, once, and no others.
 
-Those are about the alternatives that the table picks. These are only tested:
-- Reading the picks out by name in `alternatives_at`, that copies of a choice agree, and just which alternatives are passed over.
-- `responsible_at`, `unused`, the calls that describe a layout, and which layouts are refused.
+Making and reading a table always end, and don't panic unless memory or the stack runs out.
 
-The tests check the rules at every width of thousands of random layouts, and compare the tables with a slow model and with every combination of alternatives. A few indexes are checked at run time.
+### Where the proofs stop
+- They take your widths as given, and measure rows and stacks as the table of calls above says. They can't tell whether your renderer does the same.
+- The claims on content are about one arrangement. After a piece of content changes, a new table may choose other arrangements.
+- These are only tested: the order of the entries in `alternatives_at` and `unused`, and the wording of a `Problem`. The times above were measured by hand.
+- That a width isn't negative is checked at run time, where you pass it.
+
+The main claims are in breakpoints.stet and proved.stet.
+
+The tests also check the rules at every width of thousands of random layouts, against a slow model and against every combination of alternatives. They check the refusals on random layouts that are often malformed, and run layouts of 3,000 choices through a built program.
