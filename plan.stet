@@ -37,7 +37,7 @@ pub fn Plan.new(component: Component, order: [Text]) -> Plan {
   var children = List<Plan>()
   for at, child in component.children {
     invariant children.size == at
-    invariant every done, plan in children { is_plan_of(plan, component.children[done], order) }
+    invariant every done, made in children { is_plan_of(made, component.children[done], order) }
     invariant every done in 0..at {
       every part: Component {
         if contains(component.children[done], part) { can_be_planned(part, order) }
@@ -65,7 +65,17 @@ pub fn Plan.new(component: Component, order: [Text]) -> Plan {
     :choice(name, _) => choice_stairs(name, children, order)
   }
 
-  Plan { kind: component.kind, children, stairs }
+  plan = Plan { kind: component.kind, children, stairs }
+
+  // These three steps keep the proof quick. The stored width is that of what's shown.
+  prove every stage in 0..=order.size { plan.width_at(stage) == shown_width(plan, stage) }
+
+  // At first, nothing has been given up.
+  prove plan.width_at(0) == richest_width(component)
+
+  // In the end, everything that saves width has been.
+  prove plan.width_at(order.size) == least_width(component)
+  plan
 }
 
 pub fn Plan.width_at(self, stage: Stage) -> Width { @stairs.at(stage).width }
@@ -278,17 +288,7 @@ pub fn Plan.add_alternatives(self, stage: Stage, edit shown: Map<Text, Text>) {
 
   match @kind {
     :content(_) | :row(_) | :stack => {
-      for at, child in @children {
-        invariant every done in 0..at {
-          every name: Text {
-            every form: Text {
-              if shows(@children[done], stage, name, form) { shown.has(name) }
-            }
-          }
-        }
-
-        child.add_alternatives(stage, edit shown)
-      }
+      for child in @children { child.add_alternatives(stage, edit shown) }
     }
     :choice(name, alternative_names) => {
       pick = @stairs.at(stage).pick
