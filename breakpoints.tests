@@ -142,6 +142,25 @@ test "an alternative that would be a dead end is passed over" {
     == ["300 nav=bar a=long", "80 nav=bar a=short", "overflow nav=bar a=short"]
 }
 
+// This is today's answer to an open question in NOTES.md.
+test "a dead end is passed over even if the rest of the layout leaves room for it" {
+  buy = label("buy", 260, 80)
+  product = choice("product", [
+    alternative("beside", row([content("thumbnail", 60), buy])),
+    alternative("above", stack([content("photo", 240), buy])),
+  ])
+
+  // "above" with the long label needs 260, so it would fit wherever the chart does.
+  page = stack([content("chart", 300), product])
+  expect outline(page, ["product", "buy"]) == [
+    "320 product=beside buy=long",
+    "300 product=beside buy=short",
+    "overflow product=beside buy=short",
+  ]
+
+  expect Table(page, ["product", "buy"]).unused() == [("product", "above")]
+}
+
 test "a poorer alternative is taken once a later concession makes it narrower" {
   nav = choice("nav", [
     alternative("bar", content("b", 100)),
