@@ -8,6 +8,12 @@ import ./reading { never_goes_back }
 import ./resizing { narrower_content, wider_content, width_if }
 import ./validity { contains }
 
+// Every width is in exactly one range, and that's the one that `range_at` finds.
+pub proof fn a_width_has_one_range(table: Table, width: Width) {
+  claim table.ranges.has(table.range_at(width))
+  claim every range in table.ranges { range.has(width) == (range == table.range_at(width)) }
+}
+
 // What I'm told to show fits, unless its range is marked as overflowing.
 pub proof fn what_is_shown_fits(table: Table, width: Width) {
   claim table.range_at(width).overflows
