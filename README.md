@@ -47,20 +47,27 @@ Widths are whole numbers from 0 up, in any unit. Round measurements up. A negati
 | `choice(name, [alternative(name, component), …])` | One of its alternatives, listed from the richest to the poorest. A choice can be used in several places, and shows the same alternative in all of them. |
 | `Table(layout, order)` | The table. Each entry of `order` names a choice and lets it go on to its next alternative, so a choice with three alternatives is named twice. |
 
-The order is followed just until the layout fits. A concession that saves no width is made at the next breakpoint, if there is one. A choice passes over an alternative that's no narrower than the one it's showing, and over one that would keep it from reaching its narrowest form later.
+The order is followed just until the layout fits. A concession that narrows its choice but not the whole layout is made at the next breakpoint, if there is one.
+
+A choice passes over an alternative that's no narrower than the one it's showing, and over one that would keep it from reaching its narrowest form later. It does so even if something else keeps the page too wide to need that form, so a later entry of your order may be used in its place. `unused()` lists the alternatives that are never shown.
 
 `Table` fails with a `Problem` if a choice is empty, a name is unknown or means two things, the order names a choice the wrong number of times, or a row's width doesn't fit in an Int.
 
 ## Reading the table
 | Call | What it gives |
 |-|-|
-| `ranges` | Each range's `min_width`, `max_width`, `needed_width` and `overflows`, widest first. Both ends are included, and the first has no `max_width`. |
+| `ranges` | Each range's `min_width`, `max_width`, `needed_width` and `overflows`, widest first. Both ends are included, and the first has no `max_width`. A range's `has(width)` says whether a width is in it. |
 | `range_at(width)` | The range that a width is in. |
 | `alternatives_at(width)` | The alternative that each choice on screen shows. Where nothing fits, it's the narrowest arrangement. |
 | `responsible_at(width)` | The content that sets that range's `needed_width`: all of a row, and the widest of a stack. |
 | `unused()` | The alternatives that no width shows, such as a "short" label that's longer in translation. |
 
-Making a table, and `unused`, take time in proportion to the number of components times the length of the order. A table for a row of 3,000 choices takes about 0.1 s to make, and one for 30,000 takes 15 s. `range_at` is a binary search, and the other lookups walk what's on screen. Only the stack limits nesting: 100,000 levels worked in a native build, and a million panicked.
+Making a table, and `unused`, take time in proportion to the number of components times the length of the order. For a row of 3,000 choices, each takes under half a second. For 30,000, making it takes 6 to 15 s, and `unused` about 45 s. `range_at` is a binary search, and the other lookups walk what's on screen.
+
+Deep nesting can run out of memory or stack. In a native build:
+- Every copy of a component counts, so a choice between a row and a stack of the same parts doubles them. Ten such choices, each inside the last, are instant, and twenty took 1.8 GB.
+- 10,000 nested rows with a choice in each took 1.6 GB, which grows with the square of the depth.
+- With no choices, 100,000 levels worked, and a million panicked.
 
 ## What's proved
 `Table` accepts every layout and order that has none of the problems above. It refuses any other, with a problem that it really has. The calls that describe a layout keep just what they're given.
@@ -71,8 +78,8 @@ For every table, at every width:
 - Drawn that way, the layout needs just the range's `needed_width`. It fits, or else the range is marked as overflowing, and it's marked only when no combination of alternatives fits.
 - At a narrower width, no choice shows a richer alternative, even if it was off screen in between.
 - Each breakpoint is where the wider arrangement stops fitting, and below it is a narrower arrangement or the overflow. So a concession that saves no width has no breakpoint of its own.
-- Nothing is given up before its turn, and no saving is put off. After each entry of the order, a choice takes the narrowest of the alternatives that are open to it, and the richest if several tie. One is open if its turn has come, it's no richer than the one before, and it wouldn't keep the choice from its narrowest form.
-- The order is followed no further than the width demands, and each entry that narrows the whole layout gets a breakpoint.
+- Nothing is given up before its turn. After each entry of the order, a choice takes the narrowest of the alternatives that are open to it, and the richest if several tie. One is open if its turn has come, it's no richer than the one before, and it wouldn't keep the choice from its narrowest form.
+- With choices picking that way, the order is followed no further than the width demands, and each entry that narrows the whole layout gets a breakpoint. An alternative that's passed over gets none, even if it would have fitted.
 - `responsible_at` gives all of a row and the widest of a stack, in reading order and once for each place. Making any of that content wider would widen the arrangement, and making any other piece narrower wouldn't change its width.
 - `unused` lists each alternative that no width shows, once, and no others.
 
@@ -81,7 +88,7 @@ Making and reading a table always end, and don't panic unless memory or the stac
 ### Where the proofs stop
 - They take your widths as given, and measure rows and stacks as the table of calls above says. They can't tell whether your renderer does the same.
 - The claims on content are about one arrangement. After a piece of content changes, a new table may choose other arrangements.
-- These are only tested: the order of the entries in `alternatives_at` and `unused`, and the wording of a `Problem`. The times above were measured by hand.
+- These are only tested: the order of the entries in `alternatives_at` and `unused`, and the wording of a `Problem`. The times and sizes above were measured by hand.
 - That a width isn't negative is checked at run time, where you pass it.
 
 The main claims are in breakpoints.stet and proved.stet.
