@@ -142,7 +142,6 @@ test "an alternative that would be a dead end is passed over" {
     == ["300 nav=bar a=long", "80 nav=bar a=short", "overflow nav=bar a=short"]
 }
 
-// This is today's answer to an open question in NOTES.md.
 test "a dead end is passed over even if the rest of the layout leaves room for it" {
   buy = label("buy", 260, 80)
   product = choice("product", [
