@@ -1,0 +1,43 @@
+import ./breakpoints { alternative, choice, content, row, stack }
+import ./choices { add_alternatives, choices_of, ordinary_picks }
+import ./plan { Plan }
+
+fn label(name: Str, long: Width, short: Width) -> Component {
+  choice(name, [
+    alternative("long", content("long {name}", long)),
+    alternative("short", content("short {name}", short)),
+  ])
+}
+
+// It has a choice inside another, a copy of that one, and a child with no width.
+fn page() -> (Component, Choices) {
+  link = label("link", 100, 40)
+  nav = choice("nav", [alternative("bar", link), alternative("hidden", row([]))])
+  layout = stack([row([content("logo", 50), nav, link], gap: 10), label("banner", 160, 90)])
+  (layout, choices_of(Plan.new(layout, ["banner", "link", "nav"])))
+}
+
+test "choices are numbered in reading order, and copies share a number" {
+  (_, choices) = page()
+  expect choices.keys() == ["nav", "link", "banner"]
+  expect ordinary_picks(choices, 0) == [0, 0, 0]
+  expect ordinary_picks(choices, 2) == [0, 1, 1]
+}
+
+test "picks that the order never leads to can be measured and read" {
+  (layout, choices) = page()
+  gauge = Gauge.new(layout, choices, [1, 0, 0])
+  expect gauge.width == 160
+
+  var found = List<Content>(), shown = Map<Text, Text>()
+  gauge.add_responsible(layout, edit found)
+  expect found.map(cause => cause.name) == ["logo", "long link", "long banner"]
+  add_alternatives(layout, choices, [1, 0, 0], edit shown)
+  expect shown.into_list() == [("nav", "hidden"), ("link", "long"), ("banner", "long")]
+}
+
+test "a row that's too wide for an Int counts as the largest Int" {
+  layout = row([label("a", 1, Int.max_value()), label("b", 1, Int.max_value())], gap: 1)
+  choices = choices_of(Plan.new(layout, ["a", "b"]))
+  expect Gauge.new(layout, choices, each([0, 1], [1, 1])).width == Int.max_value()
+}
