@@ -14,6 +14,7 @@ import ./reading {
   draws_the_plan, has_picks_of, one_form_for_a_name, plan_offers, same_offers, same_setters,
   setters_at, shows,
 }
+import ./sparing { Sparing }
 import ./staircase { Stage }
 import ./validity { has_clear_names, has_problem, is_valid, offers }
 
@@ -77,12 +78,15 @@ pub type Table {
   internal readonly plan: Plan,
   pub readonly ranges: List<Range>,
 
+  // A sparing table shows these arrangements in place of the plan's.
+  internal readonly spared: Sparing?,
+
   // What it was made from, for the claims alone.
   internal readonly layout: ProofOnly<Component>,
   internal readonly order: ProofOnly<List<Text>>,
 }
   claim spans.is_tiling(@ranges)
-  claim spans.are_ranges_of(@ranges, @plan.stairs)
+  claim spans.are_ranges_of(@ranges, if @spared is some(own) { own.stairs } else { @plan.stairs })
   claim has_clear_names(@layout)
   claim @order.size <= Size.max_items() and is_plan_of(@plan, @layout, @order)
   claim @plan.stairs.last().stage <= @order.size
@@ -150,7 +154,16 @@ pub fn Table.new(layout: Component, order: [Text]) -> Table fails Problem {
   names.check(layout, order)
   plan = Plan.new(layout, order)
   ranges = spans.ranges_of(plan.stairs)
-  Table { plan, ranges, layout: proof_only(layout), order: proof_only(order) }
+  Table { plan, ranges, spared: none, layout: proof_only(layout), order: proof_only(order) }
+}
+
+// Makes a table that gives up only what's in the way. At each breakpoint, it takes back every
+// concession of the ordinary table's that the layout can do without, from the last in the order to
+// the first. It accepts and refuses just what `Table.new` does.
+pub fn Table.sparing(layout: Component, order: [Text]) -> Table fails Problem {
+  ordinary = Table.new(layout, order)
+  spared = Sparing.new(layout, order, ordinary.plan)
+  Table { ..ordinary, ranges: spans.ranges_of(spared.stairs), spared }
 }
 
 // Returns the range that a width is in.
@@ -183,6 +196,8 @@ pub fn Table.alternatives_at(self, width: Width) -> Map<Text, Text> {
     }
   }
 
+  if @spared is some(own) { return own.alternatives_at(width) }
+
   var shown = Map<Text, Text>()
   @plan.add_alternatives(@stage_for(width), edit shown)
   prove @stage_for(width) <= @order.size
@@ -206,6 +221,8 @@ pub fn Table.responsible_at(self, width: Width) -> List<Content> {
   claim terminates
   claim never panics except ["deep recursion"]
   claim result == setters_of(@layout, @alternatives_at(width))
+
+  if @spared is some(own) { return own.responsible_at(width) }
 
   prove every shown: Map<Text, Text> {
     if has_picks_of(shown, @plan, @stage_for(width)) {

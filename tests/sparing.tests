@@ -1,0 +1,174 @@
+// Checks sparing tables on layouts that were worked out by hand.
+
+import breakpoints {
+  Component, Miscount, Range, Table, Width, alternative, choice, content, row, stack,
+}
+
+// A choice between "long" and "short" forms of one piece of content.
+fn label(name: Str, long: Width, short: Width) -> Component {
+  choice(name, [
+    alternative("long", content("long {name}", long)),
+    alternative("short", content("short {name}", short)),
+  ])
+}
+
+fn tag(name: Str, full: Width, brief: Width, icon: Width) -> Component {
+  choice(name, [
+    alternative("full", content("full {name}", full)),
+    alternative("brief", content("brief {name}", brief)),
+    alternative("icon", content("{name} icon", icon)),
+  ])
+}
+
+// Returns a line for each range, with what changes there, such as "150 to 199: a=short".
+fn changes(table: Table) -> List<Text> {
+  var lines = List<Text>(), above = Map<Text, Text>()
+  for range in table.ranges {
+    shown = table.alternatives_at(range.min_width)
+    var words =
+      shown.filter((name, form) => above.get(name) != form).map((name, form) => "{name}={form}")
+    if range.overflows { words.push("overflows") }
+    end: Text = if range.max_width is some(most) { "to {most}" } else { "and up" }
+    lines.push("{range.min_width} {end}: {words.join(" ")}")
+    above = shown
+  }
+
+  lines
+}
+
+test "the header and footer stay as they are when the body stops fitting" {
+  header = row([content("logo", 140), label("menu", 420, 44), label("search", 240, 44)], gap: 16)
+  page = stack([header, label("body", 884, 320), label("footer", 362, 110)])
+  order: List<Text> = ["footer", "search", "menu", "body"]
+  table = Table.sparing(page, order)
+  expect changes(table) == [
+    "884 and up: menu=long search=long body=long footer=long",
+    "832 to 883: body=short",
+    "636 to 831: search=short",
+    "362 to 635: menu=short",
+    "320 to 361: footer=short",
+    "0 to 319: overflows",
+  ]
+
+  expect table.responsible_at(832).map(cause => cause.name) == ["logo", "long menu", "long search"]
+  expect table.responsible_at(362).map(cause => cause.name) == ["long footer"]
+  expect changes(Table(page, order))[1..]
+    == ["320 to 883: menu=short search=short body=short footer=short", "0 to 319: overflows"]
+}
+
+test "if either of two concessions would do, the one that's earlier in the order is made" {
+  layout = stack([row([label("a", 100, 50), label("b", 100, 50)]), label("x", 200, 100)])
+  expect changes(Table.sparing(layout, ["a", "b", "x"])) == [
+    "200 and up: a=long b=long x=long",
+    "150 to 199: a=short x=short",
+    "100 to 149: b=short",
+    "0 to 99: overflows",
+  ]
+}
+
+test "concessions that only help together wait for each other" {
+  layout = row([stack([label("a", 100, 50), label("b", 100, 50)]), label("x", 100, 50)])
+  expect changes(Table.sparing(layout, ["a", "x", "b"])) == [
+    "200 and up: a=long b=long x=long",
+    "150 to 199: x=short",
+    "100 to 149: a=short b=short",
+    "0 to 99: overflows",
+  ]
+}
+
+test "a concession that's never needed is unused, and isn't made in the overflow" {
+  parts = [content("photo", 200), label("buy", 150, 60)]
+  product =
+    choice("product", [alternative("beside", row(parts)), alternative("above", stack(parts))])
+  layout = stack([label("banner", 500, 100), product])
+  order: List<Text> = ["product", "buy", "banner"]
+  table = Table.sparing(layout, order)
+  expect changes(table) == [
+    "500 and up: banner=long product=beside buy=long",
+    "350 to 499: banner=short",
+    "200 to 349: product=above",
+    "0 to 199: overflows",
+  ]
+
+  expect table.unused() == [("buy", "short")]
+  expect Table(layout, order).unused() == []
+}
+
+test "copies of a choice are taken back together" {
+  text = label("label", 100, 40)
+  layout = stack([row([content("logo", 200), text]), text, label("banner", 400, 100)])
+  expect changes(Table.sparing(layout, ["label", "banner"])) == [
+    "400 and up: label=long banner=long",
+    "300 to 399: banner=short",
+    "240 to 299: label=short",
+    "0 to 239: overflows",
+  ]
+}
+
+test "an alternative is taken back past one that doesn't fit" {
+  layout = stack([tag("tag", 100, 120, 30), label("banner", 110, 20)])
+  table = Table.sparing(layout, ["tag", "tag", "banner"])
+  expect changes(table) == [
+    "110 and up: tag=full banner=long",
+    "100 to 109: banner=short",
+    "30 to 99: tag=icon",
+    "0 to 29: overflows",
+  ]
+
+  expect table.unused() == [("tag", "brief")]
+}
+
+test "taking one concession back can make room for another, in a second round" {
+  text = label("label", 120, 20)
+  hint = choice("hint", [alternative("text", content("hint", 100)), alternative("echo", text)])
+  layout = stack([row([hint, text]), label("banner", 230, 10)])
+  expect changes(Table.sparing(layout, ["hint", "label", "banner"])) == [
+    "230 and up: hint=text label=long banner=long",
+    "220 to 229: banner=short",
+    "120 to 219: label=short",
+    "40 to 119: hint=echo",
+    "0 to 39: overflows",
+  ]
+}
+
+test "with no choices it's the ordinary table, and it's refused as that is" {
+  expect Table.sparing(row([]), []).ranges
+    == [Range { min_width: 0, max_width: none, needed_width: 0, overflows: false }]
+  expect Table.sparing(content("logo", 140), []).ranges == Table(content("logo", 140), []).ranges
+  expect Table.sparing(label("menu", 420, 44), []) fails :miscounted(Miscount {
+    choice: "menu",
+    expected: 1,
+    found: 0,
+  })
+}
+
+test "an alternative that the ordinary table passes over can be shown" {
+  link = label("link", 150, 80)
+  nav = choice("nav", [
+    alternative("bar", content("bar", 100)),
+    alternative("list", link),
+    alternative("icon", content("icon", 30)),
+  ])
+
+  layout = stack([nav, link])
+  order: List<Text> = ["nav", "nav", "link"]
+  expect Table(layout, order).unused().has(("nav", "list"))
+  expect changes(Table.sparing(layout, order)) == [
+    "150 and up: nav=bar link=long",
+    "100 to 149: link=short",
+    "80 to 99: nav=list",
+    "0 to 79: overflows",
+  ]
+}
+
+test "taking back an alternative that's too wide for an Int just doesn't fit" {
+  pair = row([tag("a", 100, Int.max_value(), 10), tag("b", 100, Int.max_value(), 10)], gap: 1)
+  layout = stack([pair, label("banner", Int.max_value(), 0)])
+  expect changes(Table.sparing(layout, ["a", "b", "a", "b", "banner"])) == [
+    "{Int.max_value()} and up: a=full b=full banner=long",
+    "201 to {Int.max_value() - 1}: banner=short",
+    "111 to 200: a=icon",
+    "21 to 110: b=icon",
+    "0 to 20: overflows",
+  ]
+}
