@@ -147,6 +147,18 @@ test "a layout is refused just when it has a problem, and for one that it has" (
   }
 }
 
+fn sparing_refusal(layout: Draft, order: [Text]) -> Problem? {
+  _ = Table.sparing(layout.component(), order) catch problem { return problem }
+  none
+}
+
+test "a sparing table is refused just as the ordinary one is" (seed: u64) {
+  for offset in 0..50 {
+    (layout, order) = drafted(seed *% 50 +% u64(offset))
+    expect sparing_refusal(layout, order) == refusal(layout, order)
+  }
+}
+
 // One problem can hide that another is missed, so each has to come up alone.
 test "the drafts include valid layouts, and each problem by itself" {
   var alone = Set<Str>()

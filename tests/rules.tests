@@ -3,11 +3,19 @@
 import breakpoints { Content, Table, Width }
 import ./sketch { Picks, Sample, Sketch, sample }
 
-// Tries many layouts for each generated seed.
+// Makes many layouts for each generated seed.
+fn samples(seed: u64) -> List<Sample> {
+  List.filled_by(20, offset => sample(seed *% 20 +% u64(offset)))
+}
+
+fn ordinary_table(made: Sample) -> Table { Table(made.layout.component(), made.order) }
+fn sparing_table(made: Sample) -> Table { Table.sparing(made.layout.component(), made.order) }
+
+// Tries both kinds of table for each of those.
 fn on_many_layouts(seed: u64, check: fn(Sample, Table)) {
-  for offset in 0..20 {
-    made = sample(seed *% 20 +% u64(offset))
-    check(made, Table(made.layout.component(), made.order))
+  for made in samples(seed) {
+    check(made, ordinary_table(made))
+    check(made, sparing_table(made))
   }
 }
 
@@ -128,15 +136,102 @@ fn least_width(sketch: Sketch, all: [Picks]) -> Int {
   all.map(picks => sketch.measure(picks)).min() else panic("there's always a combination")
 }
 
-test "the table agrees with following the order by hand" (seed: u64) {
-  at_every_width(seed, (made, table, width) => {
-    if width != table.range_at(width).min_width { return }
-    picks = follow_order(made, width)
-    expected = made.layout.on_screen(picks).filter_map(part => {
-      :either(name, _) = part else return none
-      (name, "{picks[name]}")
-    })
-
-    expect table.alternatives_at(width).entry_list() == Map.of_pairs(expected).entry_list()
+// Lists what `alternatives_at` should give for some picks.
+fn on_screen(made: Sample, picks: Picks) -> List<(Text, Text)> {
+  named = made.layout.on_screen(picks).filter_map(part => {
+    :either(name, _) = part else return none
+    (name, "{picks[name]}")
   })
+
+  Map.of_pairs(named).into_list()
+}
+
+test "the table agrees with following the order by hand" (seed: u64) {
+  for made in samples(seed) {
+    table = ordinary_table(made)
+    for range in table.ranges {
+      expect table.alternatives_at(range.min_width).into_list()
+        == on_screen(made, follow_order(made, range.min_width))
+    }
+  }
+}
+
+// Finds a sparing range's picks by the three steps in NOTES.md.
+fn take_back(made: Sample, above: Picks, top: Width) -> Picks {
+  var picks = follow_order(made, top)
+  loop {
+    before = copy picks
+    for at, name in reverse made.order {
+      nth = made.order[..at + 1].count(turn => turn == name)
+      var tried = copy picks
+      tried[name] = nth - 1
+      if picks[name] > tried[name] >= above[name] and made.layout.measure(tried) <= top {
+        picks = tried
+      }
+    }
+
+    if picks == before { return picks }
+  }
+}
+
+// Lists the picks of each sparing range that fits, widest first, with those that are off screen.
+fn spare_by_hand(made: Sample) -> List<Picks> {
+  var all: List<Picks> = [made.all_picks()[0]]
+  loop {
+    above = all[all.size - 1]
+    top = made.layout.measure(above) - 1
+    if top < 0 or made.layout.measure(follow_order(made, top)) > top { return all }
+    all.push(take_back(made, above, top))
+  }
+}
+
+test "a sparing table agrees with taking concessions back by hand" (seed: u64) {
+  for made in samples(seed) {
+    table = sparing_table(made)
+    expected = spare_by_hand(made)
+    expect table.ranges.count(range => not range.overflows) == expected.size
+    for at, picks in expected {
+      expect table.ranges[at].min_width == made.layout.measure(picks)
+      expect table.alternatives_at(table.ranges[at].min_width).into_list() == on_screen(made, picks)
+    }
+  }
+}
+
+test "at each breakpoint of a sparing table, every change is needed" (seed: u64) {
+  for made in samples(seed) {
+    table = sparing_table(made)
+
+    // A choice that's off screen has no reason to change, so it keeps what it last showed.
+    var above = made.all_picks()[0]
+    for range in table.ranges {
+      top = range.max_width else continue
+      var picks = copy above
+      for name, pick in picks_at(table, top) { picks[name] = pick }
+      for name, pick in picks {
+        for richer in above[name]..pick {
+          var tried = copy picks
+          tried[name] = richer
+          expect made.layout.measure(tried) > top
+        }
+      }
+
+      above = picks
+    }
+  }
+}
+
+test "a sparing table is never poorer than the ordinary one, and overflows with it" (seed: u64) {
+  for made in samples(seed) {
+    (ordinary, sparing) = (ordinary_table(made), sparing_table(made))
+    expect sparing.ranges[0] == ordinary.ranges[0]
+    for width in 0..=ordinary.ranges[0].min_width {
+      expect sparing.range_at(width).overflows == ordinary.range_at(width).overflows
+    }
+
+    // Neither changes between these widths.
+    for width in (ordinary.ranges + sparing.ranges).map(range => range.min_width) {
+      picks = follow_order(made, width)
+      expect picks_at(sparing, width).all((name, pick) => pick <= picks[name])
+    }
+  }
 }
