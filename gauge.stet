@@ -11,16 +11,40 @@ pub type Gauge {
   pub readonly width: Width,
   pub readonly children: List<Gauge>,
 
-  // If it's a choice, this is the position of the alternative that it picks.
+  // If it's a choice, these are its number and the position of the alternative that it picks.
+  pub readonly number: Size?,
   pub readonly pick: Size,
+
+  // Its own number and those of all the choices inside it are in `first..end`.
+  pub readonly first: Size,
+  pub readonly end: Size,
 }
 
 pub fn Gauge.new(component: Component, choices: Choices, picks: Picks) -> Gauge {
-  var children = List<Gauge>()
-  for child in component.children { children.push(Gauge.new(child, choices, picks)) }
+  var number: Size? = none, pick: Size = 0, first: Size = choices.size, end: Size = 0
+  if component.kind is :choice(name, _) {
+    own = number_of(choices, name)
+    (number, pick, first, end) = (own, picks[own], own, own + 1)
+  }
 
-  pick = if component.kind is :choice(name, _) { picks[number_of(choices, name)] } else { 0 }
-  Gauge { width: width_from(component.kind, children, pick), children, pick }
+  var children = List<Gauge>()
+  for child in component.children {
+    made = Gauge.new(child, choices, picks)
+    (first, end) = (min(first, made.first), max(end, made.end))
+    children.push(made)
+  }
+
+  Gauge { width: width_from(component.kind, children, pick), children, number, pick, first, end }
+}
+
+// Gives every copy of one choice another pick, and measures again just the parts that may hold one.
+pub fn Gauge.set_pick(edit self, component: Component, choice: Size, pick: Size) {
+  if @number == choice { @pick = pick }
+  for at, edit child in @children {
+    if child.first <= choice < child.end { child.set_pick(component.children[at], choice, pick) }
+  }
+
+  @width = width_from(component.kind, @children, @pick)
 }
 
 fn width_from(kind: Kind, children: [Gauge], pick: Size) -> Width {

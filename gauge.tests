@@ -36,6 +36,16 @@ test "picks that the order never leads to can be measured and read" {
   expect shown.into_list() == [("nav", "hidden"), ("link", "long"), ("banner", "long")]
 }
 
+test "changing a pick gives what measuring afresh does" {
+  (layout, choices) = page()
+  var picks: Picks = [each(0, 1), each(0, 1), each(0, 1)]
+  var gauge = Gauge.new(layout, choices, picks)
+  changed = each(0..3)
+  picks[changed] = 1 - picks[changed]
+  gauge.set_pick(layout, changed, picks[changed])
+  expect gauge == Gauge.new(layout, choices, picks)
+}
+
 test "a row that's too wide for an Int counts as the largest Int" {
   layout = row([label("a", 1, Int.max_value()), label("b", 1, Int.max_value())], gap: 1)
   choices = choices_of(Plan.new(layout, ["a", "b"]))

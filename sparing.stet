@@ -57,24 +57,27 @@ fn take_back(
   top: Width,
   edit picks: Picks,
 ) -> Width {
-  loop {
-    // Taking one back can make room for another, by putting a copy of its choice off screen.
-    var has_changed = false
+  var gauge = Gauge.new(layout, choices, picks)
+
+  // Taking one back can make room for another, by putting a copy of its choice off screen.
+  var has_changed = true
+  while has_changed {
+    has_changed = false
     for concession in reverse concessions {
       Concession { choice, given_up } = concession
-      poorer = picks[choice]
-      if not (above[choice] <= given_up < poorer) { continue }
+      if not (above[choice] <= given_up < picks[choice]) { continue }
 
-      picks[choice] = given_up
-      if Gauge.new(layout, choices, picks).width <= top {
+      gauge.set_pick(layout, choice, given_up)
+      if gauge.width <= top {
+        picks[choice] = given_up
         has_changed = true
       } else {
-        picks[choice] = poorer
+        gauge.set_pick(layout, choice, picks[choice])
       }
     }
-
-    if not has_changed { return Gauge.new(layout, choices, picks).width }
   }
+
+  gauge.width
 }
 
 // Maps the name of each choice on screen at a width to that of its alternative, in reading order.
