@@ -1,4 +1,4 @@
-// Prints the breakpoints of one shop's page in English and in German.
+// Prints both kinds of table for one shop's page, in English and in German.
 
 import breakpoints { Component, Table, alternative, choice, content, row, stack }
 import unicode
@@ -35,7 +35,13 @@ fn page(wording: Wording) -> Component {
 }
 
 fn print_breakpoints(wording: Wording) {
-  table = Table(page(wording), order: ["search", "menu", "product", "buy", "search"])
+  order: List<Text> = ["search", "menu", "product", "buy", "search"]
+  print_table("{wording.language}, ordinary", Table(page(wording), order))
+  Console.print("")
+  print_table("{wording.language}, sparing", Table.sparing(page(wording), order))
+}
+
+fn print_table(title: Str, table: Table) {
   var lines: List<List<Text>> = [["Widths", "Shows", "Set by"]]
   for range in table.ranges {
     end: Text = if range.max_width is some(most) { "to {most}" } else { "and up" }
@@ -45,7 +51,7 @@ fn print_breakpoints(wording: Wording) {
     lines.push(["{range.min_width} {end}", shows, causes.join(", ")])
   }
 
-  Console.print("{wording.language}\n{unicode.format_table(lines, []).trim_end()}")
+  Console.print("{title}\n{unicode.format_table(lines, []).trim_end()}")
   for (name, unused) in table.unused() { Console.print("Never shown: {name}={unused}") }
 }
 
