@@ -1,8 +1,11 @@
 // Numbers a layout's choices, so that a list of positions can say how to arrange it.
 
 import ./component { Component }
+import ./meaning { is_plan_of }
+import ./picking { are_choices_of, is_planned_as, picks_at_stage }
 import ./plan { Plan }
 import ./staircase { Stage, Staircase }
+import ./validity { contains, has_choice, has_clear_names, is_named }
 
 // Each choice's staircase in the ordinary plan, by its name, in reading order. A choice's number is
 // its position here, so its copies share one.
@@ -11,15 +14,71 @@ pub type Choices = Map<Text, Staircase>
 // The position of the alternative that each choice picks, on screen or not, by the choice's number.
 pub type Picks = List<Size>
 
-pub fn choices_of(plan: Plan) -> Choices {
+pub fn choices_of(
+  plan: Plan,
+  layout: ProofOnly<Component>,
+  order: ProofOnly<List<Text>>,
+) -> Choices {
+  proved require order.size <= Size.max_items()
+    and is_plan_of(plan, layout, order)
+    and has_clear_names(layout)
+  claim are_choices_of(result, layout, order)
+  claim every name, _ in result { has_choice(layout, name) }
+
   var choices = Choices()
-  add_choices(plan, edit choices)
+  add_choices(plan, edit choices, layout, order)
   choices
 }
 
-fn add_choices(plan: Plan, edit choices: Choices) {
-  if plan.kind is :choice(name, _) and not choices.has(name) { choices[name] = plan.stairs }
-  for child in plan.children { add_choices(child, edit choices) }
+fn add_choices(
+  plan: Plan,
+  edit choices: Choices,
+  component: ProofOnly<Component>,
+  order: ProofOnly<List<Text>>,
+) {
+  proved require order.size <= Size.max_items() and is_plan_of(plan, component, order)
+  claim every name, stairs in old choices { choices.get(name) == stairs }
+  claim every name, stairs in choices {
+    (old choices).has(name) or is_found_in(component, order, name, stairs)
+  }
+
+  claim every part: Component {
+    if contains(component, part) and part.kind is :choice(name, _) { choices.has(name) }
+  }
+
+  prove contains(component, component)
+  if plan.kind is :choice(name, _) and not choices.has(name) {
+    prove is_found_in(component, order, name, plan.stairs)
+    choices[name] = plan.stairs
+  }
+
+  spec before = choices
+  for at, child in plan.children {
+    invariant every name, stairs in before { choices.get(name) == stairs }
+    invariant every name, stairs in choices {
+      before.has(name) or is_found_in(component, order, name, stairs)
+    }
+
+    invariant every done in 0..at {
+      every part: Component {
+        if contains(component.children[done], part) and part.kind is :choice(name, _) {
+          choices.has(name)
+        }
+      }
+    }
+
+    prove every part: Component {
+      if contains(component.children[at], part) { contains(component, part) }
+    }
+
+    add_choices(child, edit choices, proof_only(component.children[at]), order)
+  }
+}
+
+spec fn is_found_in(component: Component, order: [Text], name: Text, stairs: Staircase) -> Bool {
+  any part: Component {
+    contains(component, part) and is_named(part, name) and is_planned_as(part, order, stairs)
+  }
 }
 
 pub fn number_of(choices: Choices, name: Str) -> Size {
@@ -28,6 +87,8 @@ pub fn number_of(choices: Choices, name: Str) -> Size {
 
 // Returns what the ordinary table picks at a stage.
 pub fn ordinary_picks(choices: Choices, stage: Stage) -> Picks {
+  claim result == picks_at_stage(choices, stage)
+
   List.filled_by(choices.size, number => choices.value_at(number).at(stage).pick)
 }
 

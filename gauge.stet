@@ -2,6 +2,8 @@
 
 import ./choices { Choices, Picks, number_of }
 import ./component { Component, Content, Kind }
+import ./meaning { largest, side_by_side }
+import ./picking { are_picks_for, pick_for, width_with }
 import ./staircase { Width }
 
 // How wide a component is, and each of its children, on screen or not.
@@ -21,6 +23,9 @@ pub type Gauge {
 }
 
 pub fn Gauge.new(component: Component, choices: Choices, picks: Picks) -> Gauge {
+  proved require are_picks_for(component, choices, picks)
+  claim is_gauge_of(result, component, choices, picks)
+
   var number: Size? = none, pick: Size = 0, first: Size = choices.size, end: Size = 0
   if component.kind is :choice(name, _) {
     own = number_of(choices, name)
@@ -28,26 +33,64 @@ pub fn Gauge.new(component: Component, choices: Choices, picks: Picks) -> Gauge 
   }
 
   var children = List<Gauge>()
-  for child in component.children {
+  for at, child in component.children {
+    invariant children.size == at
+    invariant if number is some(own_number) { first <= own_number < end }
+    invariant every done, made in children {
+      is_gauge_of(made, component.children[done], choices, picks)
+        and first <= made.first
+        and made.end <= end
+    }
+
     made = Gauge.new(child, choices, picks)
     (first, end) = (min(first, made.first), max(end, made.end))
     children.push(made)
   }
 
+  proof widths_add_up(component, children, choices, picks)
   Gauge { width: width_from(component.kind, children, pick), children, number, pick, first, end }
 }
 
 // Gives every copy of one choice another pick, and measures again just the parts that may hold one.
-pub fn Gauge.set_pick(edit self, component: Component, choice: Size, pick: Size) {
+pub fn Gauge.set_pick(
+  edit self,
+  component: Component,
+  choice: Size,
+  pick: Size,
+  choices: ProofOnly<Choices>,
+  picks: ProofOnly<Picks>,
+) {
+  spec changed = picks.with_item_at(choice, pick)
+  proved require choice < picks.size and is_gauge_of(self, component, choices, picks)
+  proved require are_picks_for(component, choices, changed)
+  claim is_gauge_of(self, component, choices, changed)
+  claim @first == old @first and @end == old @end
+
   if @number == choice { @pick = pick }
+  spec before = @children
   for at, edit child in @children {
-    if child.first <= choice < child.end { child.set_pick(component.children[at], choice, pick) }
+    invariant @children.size == before.size
+    invariant every later in at..before.size { @children[later] == before[later] }
+    invariant every done in 0..at {
+      is_gauge_of(@children[done], component.children[done], choices, changed)
+        and @children[done].first == before[done].first
+        and @children[done].end == before[done].end
+    }
+
+    if child.first <= choice < child.end {
+      child.set_pick(component.children[at], choice, pick, choices, picks)
+    } else {
+      proof is_untouched(child, component.children[at], choices, picks, choice, pick)
+    }
   }
 
+  proof widths_add_up(component, @children, choices, changed)
   @width = width_from(component.kind, @children, @pick)
 }
 
 fn width_from(kind: Kind, children: [Gauge], pick: Size) -> Width {
+  proved require kind is not :choice(_, _) or pick < children.size
+
   match kind {
     :content(content) => content.min_width
     :row(gap) => row_width(children, gap)
@@ -58,8 +101,14 @@ fn width_from(kind: Kind, children: [Gauge], pick: Size) -> Width {
 
 // A child with no width isn't there, so it gets no gap.
 fn row_width(children: [Gauge], gap: Width) -> Width {
+  claim result == min(side_by_side(widths_of(children), gap), Int.max_value())
+
   var total: i128 = 0
-  for child in children {
+  for at, child in children {
+    invariant total
+      == widths_of(children)[..at].sum(width => if width > 0 { width + gap } else { 0 })
+    invariant 0 <= total <= at * 2 * Int.max_value()
+
     if child.width > 0 { total += i128(child.width) + gap }
   }
 
@@ -67,6 +116,8 @@ fn row_width(children: [Gauge], gap: Width) -> Width {
 }
 
 fn stack_width(children: [Gauge]) -> Width {
+  claim result == largest(widths_of(children))
+
   var widest: Width = 0
   for child in children { widest = max(widest, child.width) }
 
@@ -89,4 +140,85 @@ pub fn Gauge.add_responsible(self, component: Component, edit found: List<Conten
     }
     :choice(_, _) => @children[@pick].add_responsible(component.children[@pick], edit found)
   }
+}
+
+// The gauge has the component's shape, and all that it has stored is right for these picks.
+pub spec fn is_gauge_of(
+  gauge: Gauge,
+  component: Component,
+  choices: Choices,
+  picks: [Size],
+) -> Bool {
+  if component.kind is :choice(name, _) {
+    number = gauge.number else return false
+    if choices.position(name) != number or not (gauge.first <= number < gauge.end) { return false }
+    if gauge.pick != pick_for(choices, picks, name) { return false }
+  }
+
+  gauge.children.size == component.children.size
+    and gauge.width == min(width_with(component, choices, picks), Int.max_value())
+    and every at, child in gauge.children {
+      is_gauge_of(child, component.children[at], choices, picks)
+        and gauge.first <= child.first
+        and child.end <= gauge.end
+    }
+}
+
+spec fn widths_of(gauges: [Gauge]) -> [Int] { gauges.map(gauge => Int(gauge.width)) }
+
+// A choice that's outside a gauge's numbers makes no difference to it.
+proof fn is_untouched(
+  gauge: Gauge,
+  component: Component,
+  choices: Choices,
+  picks: [Size],
+  choice: Size,
+  pick: Size,
+) {
+  require is_gauge_of(gauge, component, choices, picks), choice < picks.size
+  require not (gauge.first <= choice < gauge.end)
+
+  spec changed = picks.with_item_at(choice, pick)
+  claim is_gauge_of(gauge, component, choices, changed)
+  claim width_with(component, choices, changed) == width_with(component, choices, picks)
+
+  prove every at, child in component.children {
+    is_gauge_of(gauge.children[at], child, choices, changed)
+      and width_with(child, choices, changed) == width_with(child, choices, picks)
+  } by {
+    is_untouched(gauge.children[at], child, choices, picks, choice, pick)
+  }
+
+  prove component.children.map(child => width_with(child, choices, changed))
+    == component.children.map(child => width_with(child, choices, picks))
+}
+
+// Stopping at the largest Int in each child gives the same as stopping there in their parent.
+proof fn widths_add_up(component: Component, children: [Gauge], choices: Choices, picks: [Size]) {
+  require children.size == component.children.size
+  require every at, child in children { is_gauge_of(child, component.children[at], choices, picks) }
+
+  spec width = min(width_with(component, choices, picks), Int.max_value())
+  claim if component.kind is :row(gap) {
+    min(side_by_side(widths_of(children), gap), Int.max_value()) == width
+  }
+
+  claim if component.kind is :stack { largest(widths_of(children)) == width }
+
+  exact = component.children.map(child => width_with(child, choices, picks))
+  stored = widths_of(children)
+  prove every at, own in stored { own == min(exact[at], Int.max_value()) }
+  if component.kind is :row(gap) {
+    if exact.find_where(own => own > Int.max_value()) is some(at) {
+      no_child_is_wider(exact, gap, at)
+      no_child_is_wider(stored, gap, at)
+    } else {
+      prove stored == exact
+    }
+  }
+}
+
+pub proof fn no_child_is_wider(widths: [Int], gap: Width, at: Int) {
+  require 0 <= at < widths.size
+  claim widths[at] <= side_by_side(widths, gap)
 }

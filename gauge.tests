@@ -9,12 +9,16 @@ fn label(name: Str, long: Width, short: Width) -> Component {
   ])
 }
 
+fn numbered(layout: Component, order: List<Text>) -> Choices {
+  choices_of(Plan.new(layout, order), proof_only(layout), proof_only(order))
+}
+
 // It has a choice inside another, a copy of that one, and a child with no width.
 fn page() -> (Component, Choices) {
   link = label("link", 100, 40)
   nav = choice("nav", [alternative("bar", link), alternative("hidden", row([]))])
   layout = stack([row([content("logo", 50), nav, link], gap: 10), label("banner", 160, 90)])
-  (layout, choices_of(Plan.new(layout, ["banner", "link", "nav"])))
+  (layout, numbered(layout, ["banner", "link", "nav"]))
 }
 
 test "choices are numbered in reading order, and copies share a number" {
@@ -41,13 +45,14 @@ test "changing a pick gives what measuring afresh does" {
   var picks: Picks = [each(0, 1), each(0, 1), each(0, 1)]
   var gauge = Gauge.new(layout, choices, picks)
   changed = each(0..3)
-  picks[changed] = 1 - picks[changed]
-  gauge.set_pick(layout, changed, picks[changed])
+  pick = 1 - picks[changed]
+  gauge.set_pick(layout, changed, pick, proof_only(choices), proof_only(picks))
+  picks[changed] = pick
   expect gauge == Gauge.new(layout, choices, picks)
 }
 
 test "a row that's too wide for an Int counts as the largest Int" {
   layout = row([label("a", 1, Int.max_value()), label("b", 1, Int.max_value())], gap: 1)
-  choices = choices_of(Plan.new(layout, ["a", "b"]))
+  choices = numbered(layout, ["a", "b"])
   expect Gauge.new(layout, choices, each([0, 1], [1, 1])).width == Int.max_value()
 }

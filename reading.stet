@@ -148,7 +148,7 @@ pub proof fn never_goes_back(
   }
 }
 
-proof fn all_copies_agree(order: [Text], stage: Stage) {
+pub proof fn all_copies_agree(order: [Text], stage: Stage) {
   require stage <= order.size
   claim every part: Component {
     every one: Plan {

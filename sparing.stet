@@ -3,9 +3,15 @@
 
 import ./choices { Choices, Picks, add_alternatives, choices_of, number_of, ordinary_picks }
 import ./component { Component, Content }
-import ./gauge { Gauge }
+import ./gauge { Gauge, is_gauge_of }
+import ./meaning { is_plan_of }
+import ./picking {
+  are_choices_of, are_picks_for, is_no_poorer, needs_every_change, no_picks_are_narrower,
+  ordinary_width, picks_at_stage, richer_picks_exist, width_with,
+}
 import ./plan { Plan }
-import ./staircase { Staircase, Step, Width }
+import ./staircase { Stage, Staircase, Step, Width }
+import ./validity { has_choice, has_clear_names }
 
 // The arrangements of a sparing table, widest first.
 pub type Sparing {
@@ -16,20 +22,67 @@ pub type Sparing {
   // Has a step for each arrangement, whose stage is that arrangement's position.
   pub readonly stairs: Staircase,
 }
+  claim has_clear_names(@layout)
+  claim are_steps_of(@stairs, @layout, @choices, @arrangements)
+  claim only_get_poorer(@arrangements)
+  claim every at in 1..@arrangements.size {
+    needs_every_change(
+      @layout,
+      @choices,
+      @arrangements[at - 1],
+      @arrangements[at],
+      @stairs.steps[at - 1].width - 1,
+    )
+  }
 
 // An entry of the order. It gives up the alternative at position `given_up` of a numbered choice.
 data Concession { choice: Size, given_up: Size }
 
 pub fn Sparing.new(layout: Component, order: [Text], plan: Plan) -> Sparing {
-  choices = choices_of(plan)
+  proved require is_plan_of(plan, layout, order) and plan.stairs.last().stage <= order.size
+  proved require has_clear_names(layout) and every name in order { has_choice(layout, name) }
+  claim is_sparing_of(result, plan, layout, order)
+
+  choices = choices_of(plan, proof_only(layout), proof_only(order))
   concessions = concessions_of(order, choices)
+  proof ordinary_width(plan, layout, order, choices, 0)
   var arrangements: List<Picks> = [ordinary_picks(choices, 0)]
   var stairs = Staircase.new(plan.width_at(0))
   while stairs.last().width > plan.stairs.last().width {
+    decreases stairs.last().width
+    invariant stairs.last().pick == 0 and stairs.steps[0].width == plan.width_at(0)
+    invariant stairs.last().width >= plan.stairs.last().width
+    invariant are_steps_of(stairs, layout, choices, arrangements)
+    invariant only_get_poorer(arrangements)
+    invariant keeps_up_with(plan, choices, stairs, arrangements)
+    invariant every at in 1..arrangements.size {
+      needs_every_change(
+        layout,
+        choices,
+        arrangements[at - 1],
+        arrangements[at],
+        stairs.steps[at - 1].width - 1,
+      )
+    }
+
     top = stairs.last().width - 1
     above = arrangements[arrangements.size - 1]
-    var picks = ordinary_picks(choices, plan.stairs.for_width(top).stage)
+    stage = plan.stairs.for_width(top).stage
+    var picks = ordinary_picks(choices, stage)
+    prove stage <= order.size
+    proof ordinary_width(plan, layout, order, choices, stage)
+    spec stage_above = if arrangements.size == 1 {
+      0
+    } else {
+      plan.stairs.for_width(stairs.steps[arrangements.size - 2].width - 1).stage
+    }
+
+    prove is_no_poorer(above, picks_at_stage(choices, stage_above))
+    proof ordinary_gets_poorer(choices, stage_above, stage)
+    proof turns_have_come(layout, order, choices, stage)
+    prove is_no_poorer(above, picks)
     width = take_back(layout, choices, concessions, above, top, edit picks)
+    proof no_picks_are_narrower(layout, choices, picks)
     stairs.descend(Step { stage: arrangements.size, width })
     arrangements.push(picks)
   }
@@ -38,8 +91,23 @@ pub fn Sparing.new(layout: Component, order: [Text], plan: Plan) -> Sparing {
 }
 
 fn concessions_of(order: [Text], choices: Choices) -> List<Concession> {
+  proved require every name in order { choices.has(name) }
+  claim every concession in result { concession.choice < choices.size }
+  claim every number, entry in choices.entry_list() {
+    every position in 0..order.count(turn => turn == entry.key) {
+      gives_up(result, number, position)
+    }
+  }
+
   var concessions = List<Concession>()
   for at, name in order {
+    invariant every concession in concessions { concession.choice < choices.size }
+    invariant every number, entry in choices.entry_list() {
+      every position in 0..order[..at].count(turn => turn == entry.key) {
+        gives_up(concessions, number, position)
+      }
+    }
+
     given_up = order[..at].count(turn => turn == name)
     concessions.push(Concession { choice: number_of(choices, name), given_up })
   }
@@ -57,26 +125,59 @@ fn take_back(
   top: Width,
   edit picks: Picks,
 ) -> Width {
+  proved require are_picks_for(layout, choices, picks) and is_no_poorer(above, picks)
+  proved require width_with(layout, choices, picks) <= top < Int.max_value()
+  proved require every concession in concessions { concession.choice < picks.size }
+  proved require every number, pick in picks {
+    every position in 0..pick { gives_up(concessions, number, position) }
+  }
+
+  claim is_no_poorer(above, picks) and is_no_poorer(picks, old picks)
+  claim are_picks_for(layout, choices, picks)
+  claim result == width_with(layout, choices, picks) <= top
+  claim needs_every_change(layout, choices, above, picks, top)
+
   var gauge = Gauge.new(layout, choices, picks)
 
   // Taking one back can make room for another, by putting a copy of its choice off screen.
   var has_changed = true
   while has_changed {
+    decreases picks.sum() + if has_changed { 1 } else { 0 }
+    invariant is_no_poorer(above, picks) and is_no_poorer(picks, old picks)
+    invariant is_gauge_of(gauge, layout, choices, picks) and gauge.width <= top
+    invariant has_changed or every concession in concessions {
+      has_to_stay(concession, layout, choices, above, picks, top)
+    }
+
     has_changed = false
-    for concession in reverse concessions {
+    spec before = picks
+    for at, concession in reverse concessions {
+      invariant is_no_poorer(above, picks) and is_no_poorer(picks, old picks)
+      invariant is_gauge_of(gauge, layout, choices, picks) and gauge.width <= top
+      invariant if has_changed { picks.sum() < before.sum() } else { picks == before }
+      invariant has_changed or every done in at..concessions.size {
+        has_to_stay(concessions[done], layout, choices, above, before, top)
+      }
+
       Concession { choice, given_up } = concession
       if not (above[choice] <= given_up < picks[choice]) { continue }
 
-      gauge.set_pick(layout, choice, given_up)
+      spec tried = picks.with_item_at(choice, given_up)
+      proof richer_picks_exist(layout, choices, picks, old picks)
+      proof richer_picks_exist(layout, choices, tried, old picks)
+      prove tried.with_item_at(choice, picks[choice]) == picks
+      gauge.set_pick(layout, choice, given_up, proof_only(choices), proof_only(picks))
       if gauge.width <= top {
         picks[choice] = given_up
+        prove picks == tried
         has_changed = true
       } else {
-        gauge.set_pick(layout, choice, picks[choice])
+        gauge.set_pick(layout, choice, picks[choice], proof_only(choices), proof_only(tried))
       }
     }
   }
 
+  proof richer_picks_exist(layout, choices, picks, old picks)
   gauge.width
 }
 
@@ -96,4 +197,88 @@ pub fn Sparing.responsible_at(self, width: Width) -> List<Content> {
 
 pub fn Sparing.picks_at(self, width: Width) -> Picks {
   @arrangements[@stairs.for_width(width).stage]
+}
+
+// There's a step for each arrangement, with the width that it needs.
+pub spec fn are_steps_of(
+  stairs: Staircase,
+  layout: Component,
+  choices: Choices,
+  arrangements: [Picks],
+) -> Bool {
+  stairs.steps.size == arrangements.size and every at, step in stairs.steps {
+    step.stage == at
+      and are_picks_for(layout, choices, arrangements[at])
+      and step.width == width_with(layout, choices, arrangements[at])
+  }
+}
+
+pub spec fn only_get_poorer(arrangements: [Picks]) -> Bool {
+  every later in 0..arrangements.size {
+    every earlier in 0..later { is_no_poorer(arrangements[earlier], arrangements[later]) }
+  }
+}
+
+// It spans the same widths as the ordinary plan, and is never poorer.
+pub spec fn is_sparing_of(own: Sparing, plan: Plan, layout: Component, order: [Text]) -> Bool {
+  own.layout == layout
+    and are_choices_of(own.choices, layout, order)
+    and own.stairs.steps[0].width == plan.width_at(0)
+    and own.stairs.last().width == plan.stairs.last().width
+    and keeps_up_with(plan, own.choices, own.stairs, own.arrangements)
+}
+
+// Each arrangement is no poorer than the ordinary one at its top width. The first has no top width,
+// and is the ordinary table's first.
+pub spec fn keeps_up_with(
+  plan: Plan,
+  choices: Choices,
+  stairs: Staircase,
+  arrangements: [Picks],
+) -> Bool {
+  stairs.steps.size == arrangements.size and every at, picks in arrangements {
+    stage = if at == 0 { 0 } else { plan.stairs.for_width(stairs.steps[at - 1].width - 1).stage }
+    is_no_poorer(picks, picks_at_stage(choices, stage))
+  }
+}
+
+spec fn gives_up(concessions: [Concession], number: Int, position: Int) -> Bool {
+  any concession in concessions {
+    concession.choice == number and concession.given_up == position
+  }
+}
+
+// There's nothing to take back, or else the layout wouldn't fit.
+spec fn has_to_stay(
+  concession: Concession,
+  layout: Component,
+  choices: Choices,
+  above: [Size],
+  picks: [Size],
+  top: Int,
+) -> Bool {
+  Concession { choice, given_up } = concession
+  if choice < above.size and choice < picks.size and above[choice] <= given_up < picks[choice] {
+    width_with(layout, choices, picks.with_item_at(choice, given_up)) > top
+  } else {
+    true
+  }
+}
+
+pub proof fn ordinary_gets_poorer(choices: Choices, stage: Stage, later: Stage) {
+  require stage <= later
+  claim is_no_poorer(picks_at_stage(choices, stage), picks_at_stage(choices, later))
+}
+
+// The order has an entry for each alternative that the ordinary table has given up.
+proof fn turns_have_come(layout: Component, order: [Text], choices: Choices, stage: Stage) {
+  require are_choices_of(choices, layout, order), stage <= order.size
+  require every name, _ in choices { has_choice(layout, name) }
+  claim every entry in choices.entry_list() {
+    entry.value.at(stage).pick <= order.count(turn => turn == entry.key)
+  }
+
+  prove every name, stairs in choices {
+    stairs.at(stage).pick <= order[..stage].count(turn => turn == name)
+  }
 }

@@ -1,0 +1,140 @@
+// Says what a list of picks means, for the claims to use. None of this runs, and it's kept apart
+// from the code that it judges.
+
+import ./choices { Choices }
+import ./component { Component }
+import ./meaning { is_plan_of, largest, least_width, shown_width, side_by_side }
+import ./plan { Plan }
+import ./reading { all_copies_agree }
+import ./staircase { Stage, Staircase }
+import ./validity { contains }
+
+// The position of the alternative that the choice of this name picks, or -1 if it has no pick.
+pub spec fn pick_for(choices: Choices, picks: [Size], name: Text) -> Int {
+  number = choices.position(name) else return -1
+  if number < picks.size { picks[number] } else { -1 }
+}
+
+// Every choice, on screen or not, picks one of its own alternatives.
+pub spec fn are_picks_for(component: Component, choices: Choices, picks: [Size]) -> Bool {
+  if component.kind is :choice(name, _) {
+    if not (0 <= pick_for(choices, picks, name) < component.children.size) { return false }
+  }
+
+  every child in component.children { are_picks_for(child, choices, picks) }
+}
+
+// The width that a component needs with these picks.
+pub spec fn width_with(component: Component, choices: Choices, picks: [Size]) -> Int {
+  claim result >= 0
+
+  widths = component.children.map(child => width_with(child, choices, picks))
+  match component.kind {
+    :content(content) => content.min_width
+    :row(gap) => side_by_side(widths, gap)
+    :stack => largest(widths)
+    :choice(name, _) => widths.get(pick_for(choices, picks, name)) else 0
+  }
+}
+
+// No choice picks a poorer alternative in `picks` than it does in `other`.
+pub spec fn is_no_poorer(picks: [Size], other: [Size]) -> Bool {
+  picks.size == other.size and every number, pick in picks { pick <= other[number] }
+}
+
+// Putting any one choice back to what it has `above`, or to an alternative in between, would make
+// the layout wider than `top`.
+pub spec fn needs_every_change(
+  layout: Component,
+  choices: Choices,
+  above: [Size],
+  picks: [Size],
+  top: Int,
+) -> Bool {
+  above.size == picks.size and every number, pick in picks {
+    every richer in above[number]..pick {
+      width_with(layout, choices, picks.with_item_at(number, richer)) > top
+    }
+  }
+}
+
+// Each choice in the layout has the staircase that the ordinary plan gives it.
+pub spec fn are_choices_of(choices: Choices, component: Component, order: [Text]) -> Bool {
+  every part: Component {
+    if contains(component, part) and part.kind is :choice(name, _) {
+      choices.has(name) and is_planned_as(part, order, choices[name])
+    }
+  }
+}
+
+pub spec fn is_planned_as(part: Component, order: [Text], stairs: Staircase) -> Bool {
+  any own: Plan { is_plan_of(own, part, order) and own.stairs == stairs }
+}
+
+// What the ordinary table picks at a stage.
+pub spec fn picks_at_stage(choices: Choices, stage: Stage) -> [Size] {
+  choices.entry_list().map(entry => entry.value.at(stage).pick)
+}
+
+// The ordinary table's picks need just the width that its plan says.
+pub proof fn ordinary_width(
+  plan: Plan,
+  component: Component,
+  order: [Text],
+  choices: Choices,
+  stage: Stage,
+) {
+  require is_plan_of(plan, component, order),
+    are_choices_of(choices, component, order),
+    stage <= order.size
+
+  spec picks = picks_at_stage(choices, stage)
+  claim are_picks_for(component, choices, picks)
+  claim width_with(component, choices, picks) == shown_width(plan, stage)
+
+  prove every at, child in component.children {
+    are_picks_for(child, choices, picks)
+      and width_with(child, choices, picks) == shown_width(plan.children[at], stage)
+  } by {
+    prove every part: Component {
+      if contains(child, part) { contains(component, part) }
+    }
+
+    ordinary_width(plan.children[at], child, order, choices, stage)
+  }
+
+  prove component.children.map(child => width_with(child, choices, picks))
+    == plan.children.map(child => shown_width(child, stage))
+  if component.kind is :choice(name, _) {
+    prove contains(component, component)
+    all_copies_agree(order, stage)
+    prove choices[name].at(stage).pick == plan.stairs.at(stage).pick
+    prove pick_for(choices, picks, name) == plan.stairs.at(stage).pick
+  }
+}
+
+// `least_width` is as narrow as any picks get.
+pub proof fn no_picks_are_narrower(component: Component, choices: Choices, picks: [Size]) {
+  require are_picks_for(component, choices, picks)
+  claim width_with(component, choices, picks) >= least_width(component)
+
+  prove every child in component.children {
+    width_with(child, choices, picks) >= least_width(child)
+  } by {
+    no_picks_are_narrower(child, choices, picks)
+  }
+}
+
+pub proof fn richer_picks_exist(
+  component: Component,
+  choices: Choices,
+  picks: [Size],
+  other: [Size],
+) {
+  require are_picks_for(component, choices, other), is_no_poorer(picks, other)
+  claim are_picks_for(component, choices, picks)
+
+  prove every child in component.children { are_picks_for(child, choices, picks) } by {
+    richer_picks_exist(child, choices, picks, other)
+  }
+}
