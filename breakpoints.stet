@@ -7,6 +7,7 @@ import ./arrangement { is_complete, is_on_screen, setters_of, width_of }
 import ./component as tree
 import ./meaning { is_plan_of, least_width, shown_width }
 import ./names
+import ./picking { shows_with }
 import ./plan { Plan }
 import ./problem
 import ./ranges as spans
@@ -14,7 +15,7 @@ import ./reading {
   draws_the_plan, has_picks_of, one_form_for_a_name, plan_offers, same_offers, same_setters,
   setters_at, shows,
 }
-import ./sparing { Sparing }
+import ./sparing { Sparing, is_sparing_of }
 import ./staircase { Stage }
 import ./validity { has_clear_names, has_problem, is_valid, offers }
 
@@ -90,6 +91,7 @@ pub type Table {
   claim has_clear_names(@layout)
   claim @order.size <= Size.max_items() and is_plan_of(@plan, @layout, @order)
   claim @plan.stairs.last().stage <= @order.size
+  claim if @spared is some(own) { is_sparing_of(own, @plan, @layout, @order) }
 
 // `order` says what to give up first. Each entry names a choice, and lets it go on to its next
 // alternative, so a choice with three alternatives is named twice.
@@ -101,7 +103,10 @@ pub fn Table.new(layout: Component, order: [Text]) -> Table fails Problem {
   claim succeeds == is_valid(layout, order)
   claim if fails reason { has_problem(layout, order, reason) }
 
-  claim if succeeds { result.layout == layout and result.order == order }
+  claim if succeeds {
+    result.layout == layout and result.order == order and result.spared is none
+  }
+
   claim if succeeds { is_plan_of(result.plan, layout, order) }
   claim if succeeds {
     every width: Width { result.stage_for(width) <= order.size }
@@ -161,6 +166,14 @@ pub fn Table.new(layout: Component, order: [Text]) -> Table fails Problem {
 // concession of the ordinary table's that the layout can do without, from the last in the order to
 // the first. It accepts and refuses just what `Table.new` does.
 pub fn Table.sparing(layout: Component, order: [Text]) -> Table fails Problem {
+  claim terminates
+  claim never panics except ["deep recursion", "deep values"]
+  claim succeeds == is_valid(layout, order)
+  claim if Table.new(layout, order) fails reason { fails own and own == reason }
+  claim if succeeds {
+    result.layout == layout and result.order == order and result.spared is not none
+  }
+
   ordinary = Table.new(layout, order)
   spared = Sparing.new(layout, order, ordinary.plan)
   Table { ..ordinary, ranges: spans.ranges_of(spared.stairs), spared }
@@ -189,14 +202,14 @@ pub fn Table.alternatives_at(self, width: Width) -> Map<Text, Text> {
   // Drawn that way, the layout needs just the width that its range says.
   claim width_of(@layout, result) == @range_at(width).needed_width
 
-  // It gives just what the plan picks, for every copy of every choice on screen.
+  // It gives just what the table picks, for every copy of every choice on screen.
   claim every name: Text {
     every form: Text {
-      (result.get(name) == form) == shows(@plan, @stage_for(width), name, form)
+      (result.get(name) == form) == @shows_at(@stage_for(width), name, form)
     }
   }
 
-  if @spared is some(own) { return own.alternatives_at(width) }
+  if @spared is some(own) { return own.alternatives_in(@stage_for(width)) }
 
   var shown = Map<Text, Text>()
   @plan.add_alternatives(@stage_for(width), edit shown)
@@ -222,7 +235,7 @@ pub fn Table.responsible_at(self, width: Width) -> List<Content> {
   claim never panics except ["deep recursion"]
   claim result == setters_of(@layout, @alternatives_at(width))
 
-  if @spared is some(own) { return own.responsible_at(width) }
+  if @spared is some(own) { return own.responsible_in(@stage_for(width)) }
 
   prove every shown: Map<Text, Text> {
     if has_picks_of(shown, @plan, @stage_for(width)) {
@@ -246,7 +259,7 @@ pub fn Table.unused(self) -> List<(Text, Text)> {
   claim every named: (Text, Text) {
     result.has(named)
       == (offers(@layout, named.0, named.1)
-        and every width: Width { not shows(@plan, @stage_for(width), named.0, named.1) })
+        and every width: Width { not @shows_at(@stage_for(width), named.0, named.1) })
   }
 
   prove every named: (Text, Text) {
@@ -266,7 +279,7 @@ pub fn Table.unused(self) -> List<(Text, Text)> {
   for at, range in @ranges {
     invariant every named: (Text, Text) {
       used.has(named)
-        == any done in @ranges[..at] { shows(@plan, @stage_for(done.min_width), named.0, named.1) }
+        == any done in @ranges[..at] { @shows_at(@stage_for(done.min_width), named.0, named.1) }
     }
 
     spec before = used
@@ -284,4 +297,21 @@ pub fn Table.unused(self) -> List<(Text, Text)> {
   all.difference(used).keys()
 }
 
-internal fn Table.stage_for(self, width: Width) -> Stage { @plan.stairs.for_width(width).stage }
+// Returns a stage of the plan, or in a sparing table the position of one of its own arrangements.
+internal fn Table.stage_for(self, width: Width) -> Stage {
+  if @spared is some(own) {
+    own.stairs.for_width(width).stage
+  } else {
+    @plan.stairs.for_width(width).stage
+  }
+}
+
+// At a stage, a choice of this name is on screen, and has picked the alternative named `form`.
+spec fn Table.shows_at(self, stage: Stage, name: Text, form: Text) -> Bool {
+  if @spared is some(own) {
+    stage < own.arrangements.size
+      and shows_with(@layout, own.choices, own.arrangements[stage], name, form)
+  } else {
+    shows(@plan, stage, name, form)
+  }
+}

@@ -2,7 +2,7 @@
 
 import ./component { Component }
 import ./meaning { is_plan_of }
-import ./picking { are_choices_of, is_planned_as, picks_at_stage }
+import ./picking { are_choices_of, are_picks_for, is_planned_as, picks_at_stage, shows_with }
 import ./plan { Plan }
 import ./staircase { Stage, Staircase }
 import ./validity { contains, has_choice, has_clear_names, is_named }
@@ -99,6 +99,18 @@ pub fn add_alternatives(
   picks: Picks,
   edit shown: Map<Text, Text>,
 ) {
+  proved require are_picks_for(component, choices, picks)
+  claim every name, form in shown {
+    (old shown).get(name) == form or shows_with(component, choices, picks, name, form)
+  }
+
+  claim every name, _ in old shown { shown.has(name) }
+  claim every name: Text {
+    every form: Text {
+      if shows_with(component, choices, picks, name, form) { shown.has(name) }
+    }
+  }
+
   match component.kind {
     :content(_) | :row(_) | :stack => {
       for child in component.children { add_alternatives(child, choices, picks, edit shown) }

@@ -1,7 +1,9 @@
 // Measures a layout for any picks, and not just for those that the order leads to.
 
+import ./arrangement { Arrangement, setters_of, width_of }
 import ./choices { Choices, Picks, number_of }
 import ./component { Component, Content, Kind }
+import ./drawing { measures }
 import ./meaning { largest, side_by_side }
 import ./picking { are_picks_for, pick_for, width_with }
 import ./staircase { Width }
@@ -24,7 +26,7 @@ pub type Gauge {
 
 pub fn Gauge.new(component: Component, choices: Choices, picks: Picks) -> Gauge {
   proved require are_picks_for(component, choices, picks)
-  claim is_gauge_of(result, component, choices, picks)
+  claim is_gauge_of(result, component, choices, picks) and has_shape_of(result, component)
 
   var number: Size? = none, pick: Size = 0, first: Size = choices.size, end: Size = 0
   if component.kind is :choice(name, _) {
@@ -35,6 +37,7 @@ pub fn Gauge.new(component: Component, choices: Choices, picks: Picks) -> Gauge 
   var children = List<Gauge>()
   for at, child in component.children {
     invariant children.size == at
+    invariant every done, made in children { has_shape_of(made, component.children[done]) }
     invariant if number is some(own_number) { first <= own_number < end }
     invariant every done, made in children {
       is_gauge_of(made, component.children[done], choices, picks)
@@ -126,20 +129,53 @@ fn stack_width(children: [Gauge]) -> Width {
 
 // Adds the content that sets the component's width, in reading order.
 pub fn Gauge.add_responsible(self, component: Component, edit found: List<Content>) {
+  proved require has_shape_of(self, component)
+  claim every shown: Arrangement {
+    if measures(self, component, shown) { found == old found + setters_of(component, shown) }
+  }
+
   if @width == 0 { return }
 
   match component.kind {
     :content(content) => found.push(content)
     :row(_) => {
-      for at, child in @children { child.add_responsible(component.children[at], edit found) }
+      for at, child in component.children {
+        invariant every shown: Arrangement {
+          if measures(self, component, shown) {
+            found == old found + component.children[..at].flat_map(done => setters_of(done, shown))
+          }
+        }
+
+        @children[at].add_responsible(child, edit found)
+      }
     }
     :stack => {
-      for at, child in @children {
-        if child.width == @width { child.add_responsible(component.children[at], edit found) }
+      for at, child in component.children {
+        invariant every shown: Arrangement {
+          if measures(self, component, shown) {
+            found
+              == old found
+                + component.children[..at].flat_map(
+                  done => if width_of(done, shown) == width_of(component, shown) {
+                    setters_of(done, shown)
+                  } else {
+                    []
+                  }
+                )
+          }
+        }
+
+        if @children[at].width == @width { @children[at].add_responsible(child, edit found) }
       }
     }
     :choice(_, _) => @children[@pick].add_responsible(component.children[@pick], edit found)
   }
+}
+
+pub spec fn has_shape_of(gauge: Gauge, component: Component) -> Bool {
+  gauge.children.size == component.children.size
+    and (component.kind is not :choice(_, _) or gauge.pick < gauge.children.size)
+    and every at, child in gauge.children { has_shape_of(child, component.children[at]) }
 }
 
 // The gauge has the component's shape, and all that it has stored is right for these picks.

@@ -1,13 +1,17 @@
 // Works out a sparing table's arrangements, by taking back from the ordinary table's each
 // concession that isn't in the way.
 
+import ./arrangement { Arrangement, is_complete, is_on_screen, setters_of, width_of }
 import ./choices { Choices, Picks, add_alternatives, choices_of, number_of, ordinary_picks }
 import ./component { Component, Content }
+import ./drawing {
+  draws_the_picks, gauge_is_exact, has_picks, measures, one_pick_for_a_name, same_on_screen,
+}
 import ./gauge { Gauge, is_gauge_of }
 import ./meaning { is_plan_of }
 import ./picking {
   are_choices_of, are_picks_for, is_no_poorer, needs_every_change, no_picks_are_narrower,
-  ordinary_width, picks_at_stage, richer_picks_exist, width_with,
+  ordinary_width, picks_at_stage, richer_picks_exist, shows_with, width_with,
 }
 import ./plan { Plan }
 import ./staircase { Stage, Staircase, Step, Width }
@@ -181,22 +185,53 @@ fn take_back(
   gauge.width
 }
 
-// Maps the name of each choice on screen at a width to that of its alternative, in reading order.
-pub fn Sparing.alternatives_at(self, width: Width) -> Map<Text, Text> {
+// Maps the name of each choice that an arrangement puts on screen to that of its alternative, in
+// reading order.
+pub fn Sparing.alternatives_in(self, stage: Stage) -> Map<Text, Text> {
+  proved require stage < @arrangements.size
+  claim is_complete(@layout, result)
+  claim every name: Text { result.has(name) == is_on_screen(@layout, result, name) }
+  claim width_of(@layout, result) == @stairs.steps[stage].width
+  claim every name: Text {
+    every form: Text {
+      (result.get(name) == form) == shows_with(@layout, @choices, @arrangements[stage], name, form)
+    }
+  }
+
+  picks = @arrangements[stage]
   var shown = Map<Text, Text>()
-  add_alternatives(@layout, @choices, @picks_at(width), edit shown)
+  add_alternatives(@layout, @choices, picks, edit shown)
+  prove every name: Text {
+    every form: Text {
+      if shows_with(@layout, @choices, picks, name, form) { shown.get(name) == form }
+    }
+  } by {
+    one_pick_for_a_name(@layout, @choices, picks, name, form, shown[name])
+  }
+
+  prove every name: Text { shown.has(name) == is_on_screen(@layout, shown, name) } by {
+    same_on_screen(shown, @layout, @choices, picks, name)
+  }
+
+  proof draws_the_picks(shown, @layout, @choices, picks)
   shown
 }
 
-// Returns the content that sets the width of the arrangement at a width, in reading order.
-pub fn Sparing.responsible_at(self, width: Width) -> List<Content> {
-  var found = List<Content>()
-  Gauge.new(@layout, @choices, @picks_at(width)).add_responsible(@layout, edit found)
-  found
-}
+// Returns the content that sets an arrangement's width, in reading order.
+pub fn Sparing.responsible_in(self, stage: Stage) -> List<Content> {
+  proved require stage < @arrangements.size
+  claim result == setters_of(@layout, @alternatives_in(stage))
 
-pub fn Sparing.picks_at(self, width: Width) -> Picks {
-  @arrangements[@stairs.for_width(width).stage]
+  gauge = Gauge.new(@layout, @choices, @arrangements[stage])
+  prove every shown: Arrangement {
+    if has_picks(shown, @layout, @choices, @arrangements[stage]) { measures(gauge, @layout, shown) }
+  } by {
+    gauge_is_exact(gauge, shown, @layout, @choices, @arrangements[stage])
+  }
+
+  var found = List<Content>()
+  gauge.add_responsible(@layout, edit found)
+  found
 }
 
 // There's a step for each arrangement, with the width that it needs.
