@@ -174,6 +174,16 @@ pub fn Table.sparing(layout: Component, order: [Text]) -> Table fails Problem {
     result.layout == layout and result.order == order and result.spared is not none
   }
 
+  // Each breakpoint is where the wider arrangement stops fitting, and switching there saves width.
+  claim if succeeds {
+    every at in 1..result.ranges.size {
+      wider = result.ranges[at - 1]
+      narrower = result.ranges[at]
+      wider.min_width == wider.needed_width
+        and (narrower.overflows or narrower.needed_width < wider.needed_width)
+    }
+  }
+
   ordinary = Table.new(layout, order)
   spared = Sparing.new(layout, order, ordinary.plan)
   Table { ..ordinary, ranges: spans.ranges_of(spared.stairs), spared }

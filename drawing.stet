@@ -150,6 +150,36 @@ proof fn same_children(shown: Arrangement, component: Component, choices: Choice
   }
 }
 
+// So does one that gives every choice its pick, whether it's on screen or not.
+pub proof fn draws_all_the_picks(
+  shown: Arrangement,
+  component: Component,
+  choices: Choices,
+  picks: [Size],
+) {
+  require every part: Component {
+    if contains(component, part) and part.kind is :choice(name, _) {
+      pick_in(shown, part) == pick_for(choices, picks, name)
+    }
+  }
+
+  claim width_of(component, shown) == width_with(component, choices, picks)
+
+  prove contains(component, component)
+  prove every child in component.children {
+    width_of(child, shown) == width_with(child, choices, picks)
+  } by {
+    prove every part: Component {
+      if contains(child, part) { contains(component, part) }
+    }
+
+    draws_all_the_picks(shown, child, choices, picks)
+  }
+
+  prove component.children.map(child => width_of(child, shown))
+    == component.children.map(child => width_with(child, choices, picks))
+}
+
 // The gauge has the exact width of all that an arrangement puts on screen.
 pub spec fn measures(gauge: Gauge, component: Component, shown: Arrangement) -> Bool {
   gauge.children.size == component.children.size

@@ -98,6 +98,13 @@ pub spec fn is_planned_as(part: Component, order: [Text], stairs: Staircase) -> 
   any own: Plan { is_plan_of(own, part, order) and own.stairs == stairs }
 }
 
+pub proof fn planned_in_turn(part: Component, order: [Text], stairs: Staircase, stage: Stage) {
+  require is_planned_as(part, order, stairs), stage <= order.size
+  claim if part.kind is :choice(name, _) {
+    stairs.at(stage).pick <= order[..stage].count(turn => turn == name)
+  }
+}
+
 // What the ordinary table picks at a stage.
 pub spec fn picks_at_stage(choices: Choices, stage: Stage) -> [Size] {
   choices.entry_list().map(entry => entry.value.at(stage).pick)

@@ -3,12 +3,11 @@
 import ./arrangement { Arrangement, is_complete, pick_in, setters_of, shows_child, width_of }
 import ./breakpoints { Table, Width }
 import ./component { Component, Content }
-import ./drawing { shown_as_picked }
 import ./meaning { least_width }
-import ./picking { is_no_poorer, pick_for, shows_with }
+import ./picking { is_no_poorer }
 import ./reading { never_goes_back }
 import ./resizing { narrower_content, wider_content, width_if }
-import ./sparing { Sparing }
+import ./sparing_rules { shows_its_picks }
 import ./validity { contains }
 
 // Every width is in exactly one range, and that's the one that `range_at` finds.
@@ -54,8 +53,8 @@ pub proof fn narrowing_restores_nothing(
     (earlier, later) = (table.stage_for(wide), table.stage_for(narrow))
     prove earlier <= later
     prove is_no_poorer(own.arrangements[earlier], own.arrangements[later])
-    reads_its_picks(table, own, choice, wide)
-    reads_its_picks(table, own, choice, narrow)
+    shows_its_picks(table, choice, wide)
+    shows_its_picks(table, choice, narrow)
   } else {
     never_goes_back(
       table.plan,
@@ -101,25 +100,6 @@ pub proof fn other_content_does_not(table: Table, width: Width, content: Content
       or width_if(table.layout, shown, content, narrower) == width_of(table.layout, shown)
   } by {
     narrower_content(table.layout, shown, content, narrower)
-  }
-}
-
-// What a sparing table shows for a choice is the pick that it has stored.
-proof fn reads_its_picks(table: Table, own: Sparing, choice: Component, width: Width) {
-  require table.spared is some(stored) and identical(stored, own), contains(table.layout, choice)
-  claim if choice.kind is :choice(name, _)
-      and pick_in(table.alternatives_at(width), choice) is some(pick) {
-    pick == pick_for(own.choices, own.arrangements[table.stage_for(width)], name)
-  }
-
-  :choice(name, forms) = choice.kind else return
-  picks = own.arrangements[table.stage_for(width)]
-  prove every form: Text {
-    if shows_with(table.layout, own.choices, picks, name, form) {
-      forms.find(form) == pick_for(own.choices, picks, name)
-    }
-  } by {
-    shown_as_picked(table.layout, own.choices, picks, choice, name, form)
   }
 }
 

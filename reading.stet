@@ -73,7 +73,7 @@ pub proof fn copies_agree(
 }
 
 // Whatever is shown was picked by the plan of some choice in the layout.
-proof fn shown_by_a_part(
+pub proof fn shown_by_a_part(
   plan: Plan,
   component: Component,
   order: [Text],

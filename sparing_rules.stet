@@ -1,0 +1,155 @@
+// The rules in NOTES.md that are about sparing tables alone, as they hold for what a caller is
+// given.
+
+import ./arrangement { Arrangement, pick_in, width_of }
+import ./breakpoints { Table, Width }
+import ./component { Component }
+import ./drawing { draws_all_the_picks, shown_as_picked }
+import ./meaning { is_plan_of }
+import ./picking {
+  is_no_poorer, is_planned_as, needs_every_change, pick_for, picks_at_stage, planned_in_turn,
+  shows_with,
+}
+import ./plan { Plan }
+import ./reading { all_copies_agree, copies_agree, shown_by_a_part, shows }
+import ./sparing { ordinary_gets_poorer }
+import ./validity { contains }
+
+// The position of the alternative that a sparing table gives a choice at a width, on screen or not.
+pub spec fn sparing_pick(table: Table, choice: Component, width: Width) -> Int {
+  :choice(name, _) = choice.kind else return -1
+  own = table.spared else return -1
+  pick_for(own.choices, own.arrangements[table.stage_for(width)], name)
+}
+
+// That's the alternative that it shows, if the choice is on screen.
+pub proof fn shows_its_picks(table: Table, choice: Component, width: Width) {
+  require table.spared is not none, contains(table.layout, choice)
+  claim if pick_in(table.alternatives_at(width), choice) is some(pick) {
+    pick == sparing_pick(table, choice, width)
+  }
+
+  :choice(name, forms) = choice.kind else return
+  own = table.spared else return
+  picks = own.arrangements[table.stage_for(width)]
+  prove every form: Text {
+    if shows_with(table.layout, own.choices, picks, name, form) {
+      forms.find(form) == pick_for(own.choices, picks, name)
+    }
+  } by {
+    shown_as_picked(table.layout, own.choices, picks, choice, name, form)
+  }
+}
+
+// Every change is needed. If one choice were put back to what it had one unit wider, or to an
+// alternative in between, and the others stayed as they are, the layout wouldn't fit.
+pub proof fn every_change_is_needed(
+  table: Table,
+  top: Width,
+  choice: Component,
+  put_back: Arrangement,
+) {
+  require table.spared is not none, contains(table.layout, choice), top < Int.max_value()
+  require pick_in(put_back, choice) is some(richer)
+    and sparing_pick(table, choice, top + 1) <= richer < sparing_pick(table, choice, top)
+  require every other: Component {
+    if contains(table.layout, other) and other.kind is :choice(_, _) and other != choice {
+      pick_in(put_back, other) == sparing_pick(table, other, top)
+    }
+  }
+
+  claim width_of(table.layout, put_back) > top
+
+  :choice(name, _) = choice.kind else return
+  own = table.spared else return
+  richer = pick_in(put_back, choice) else return
+  number = own.choices.position(name) else return
+  stage = table.stage_for(top)
+  prove stage == table.stage_for(top + 1) + 1 and own.stairs.steps[stage - 1].width == top + 1
+  picks = own.arrangements[stage]
+  prove needs_every_change(table.layout, own.choices, own.arrangements[stage - 1], picks, top)
+  draws_all_the_picks(put_back, table.layout, own.choices, picks.with_item_at(number, richer))
+}
+
+spec fn are_both_kinds(sparing: Table, ordinary: Table) -> Bool {
+  sparing.spared is not none
+    and ordinary.spared is none
+    and sparing.layout == ordinary.layout
+    and sparing.order == ordinary.order
+}
+
+// The two kinds have the same first range, and overflow at just the same widths.
+pub proof fn both_span_the_same_widths(sparing: Table, ordinary: Table, width: Width) {
+  require are_both_kinds(sparing, ordinary)
+  claim sparing.ranges[0] == ordinary.ranges[0]
+  claim sparing.range_at(width).overflows == ordinary.range_at(width).overflows
+}
+
+// A sparing table never shows a poorer alternative than the ordinary table does.
+pub proof fn sparing_shows_nothing_poorer(
+  sparing: Table,
+  ordinary: Table,
+  choice: Component,
+  width: Width,
+) {
+  require are_both_kinds(sparing, ordinary), contains(sparing.layout, choice)
+  claim if pick_in(sparing.alternatives_at(width), choice) is some(kept)
+      and pick_in(ordinary.alternatives_at(width), choice) is some(usual) {
+    kept <= usual
+  }
+
+  :choice(name, forms) = choice.kind else return
+  stage = ordinary.stage_for(width)
+  shows_its_picks(sparing, choice, width)
+  sparing_picks_nothing_poorer(sparing, ordinary, choice, width)
+  prove every usual, form in forms {
+    if shows(ordinary.plan, stage, name, form) { sparing_pick(sparing, choice, width) <= usual }
+  } by {
+    shown_by_a_part(ordinary.plan, ordinary.layout, ordinary.order, stage, name, form)
+  }
+}
+
+// That holds of the ordinary plan's pick for a choice that's off screen too. So nothing is given up
+// whose turn hasn't come in the part of the order that the width demands.
+pub proof fn sparing_picks_nothing_poorer(
+  sparing: Table,
+  ordinary: Table,
+  choice: Component,
+  width: Width,
+) {
+  require are_both_kinds(sparing, ordinary), contains(sparing.layout, choice)
+
+  spec stage = ordinary.stage_for(width)
+  claim every usual: Plan {
+    if is_plan_of(usual, choice, ordinary.order) {
+      sparing_pick(sparing, choice, width) <= usual.stairs.at(stage).pick
+    }
+  }
+
+  claim if choice.kind is :choice(name, _) {
+    sparing_pick(sparing, choice, width) <= ordinary.order[..stage].count(turn => turn == name)
+  }
+
+  :choice(name, _) = choice.kind else return
+  own = sparing.spared else return
+  own_stage = sparing.plan.stairs.for_width(width).stage
+  prove stage <= ordinary.order.size and own_stage <= ordinary.order.size
+  copies_agree(sparing.plan, ordinary.plan, ordinary.layout, ordinary.order, stage)
+  copies_agree(sparing.plan, ordinary.plan, ordinary.layout, ordinary.order, own_stage)
+  prove own_stage <= stage
+
+  at = sparing.stage_for(width)
+  top_stage = if at == 0 {
+    0
+  } else {
+    sparing.plan.stairs.for_width(own.stairs.steps[at - 1].width - 1).stage
+  }
+
+  prove is_no_poorer(own.arrangements[at], picks_at_stage(own.choices, top_stage))
+  prove top_stage <= own_stage
+  ordinary_gets_poorer(own.choices, top_stage, stage)
+  prove sparing_pick(sparing, choice, width) <= own.choices[name].at(stage).pick
+  prove is_planned_as(choice, ordinary.order, own.choices[name])
+  planned_in_turn(choice, ordinary.order, own.choices[name], stage)
+  all_copies_agree(ordinary.order, stage)
+}
