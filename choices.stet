@@ -46,18 +46,11 @@ fn add_choices(
     if contains(component, part) and part.kind is :choice(name, _) { choices.has(name) }
   }
 
-  prove contains(component, component)
-  if plan.kind is :choice(name, _) and not choices.has(name) {
-    prove is_found_in(component, order, name, plan.stairs)
-    choices[name] = plan.stairs
-  }
+  if plan.kind is :choice(name, _) and not choices.has(name) { choices[name] = plan.stairs }
 
   spec before = choices
   for at, child in plan.children {
     invariant every name, stairs in before { choices.get(name) == stairs }
-    invariant every name, stairs in choices {
-      before.has(name) or is_found_in(component, order, name, stairs)
-    }
 
     invariant every done in 0..at {
       every part: Component {
@@ -65,10 +58,6 @@ fn add_choices(
           choices.has(name)
         }
       }
-    }
-
-    prove every part: Component {
-      if contains(component.children[at], part) { contains(component, part) }
     }
 
     add_choices(child, edit choices, proof_only(component.children[at]), order)

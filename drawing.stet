@@ -4,7 +4,7 @@
 import ./arrangement { Arrangement, is_complete, is_on_screen, pick_in, shows_child, width_of }
 import ./choices { Choices }
 import ./component { Component }
-import ./gauge { Gauge, is_gauge_of, no_child_is_wider }
+import ./gauge { Gauge, is_gauge_of }
 import ./picking { are_picks_for, pick_for, picks_form, shows_with, width_with }
 import ./validity { contains, has_clear_names }
 
@@ -99,11 +99,6 @@ pub proof fn draws_the_picks(
   } by {
     draws_the_picks(shown, child, choices, picks)
   }
-
-  if component.kind is not :choice(_, _) {
-    prove component.children.map(child => width_of(child, shown))
-      == component.children.map(child => width_with(child, choices, picks))
-  }
 }
 
 pub proof fn same_on_screen(
@@ -165,19 +160,11 @@ pub proof fn draws_all_the_picks(
 
   claim width_of(component, shown) == width_with(component, choices, picks)
 
-  prove contains(component, component)
   prove every child in component.children {
     width_of(child, shown) == width_with(child, choices, picks)
   } by {
-    prove every part: Component {
-      if contains(child, part) { contains(component, part) }
-    }
-
     draws_all_the_picks(shown, child, choices, picks)
   }
-
-  prove component.children.map(child => width_of(child, shown))
-    == component.children.map(child => width_with(child, choices, picks))
 }
 
 // The gauge has the exact width of all that an arrangement puts on screen.
@@ -205,14 +192,10 @@ pub proof fn gauge_is_exact(
     width_with(component, choices, picks) <= Int.max_value()
   claim measures(gauge, component, shown)
 
-  draws_the_picks(shown, component, choices, picks)
   same_children(shown, component, choices, picks)
-  widths = component.children.map(child => width_with(child, choices, picks))
   prove every at, child in component.children {
     if shows_child(component, shown, at) { measures(gauge.children[at], child, shown) }
   } by {
-    if component.kind is :row(gap) { no_child_is_wider(widths, gap, at) }
-    prove widths[at] <= width_with(component, choices, picks)
     gauge_is_exact(gauge.children[at], shown, child, choices, picks)
   }
 }

@@ -35,15 +35,8 @@ pub fn Gauge.new(component: Component, choices: Choices, picks: Picks) -> Gauge 
   }
 
   var children = List<Gauge>()
-  for at, child in component.children {
-    invariant children.size == at
+  for child in component.children {
     invariant every done, made in children { has_shape_of(made, component.children[done]) }
-    invariant if number is some(own_number) { first <= own_number < end }
-    invariant every done, made in children {
-      is_gauge_of(made, component.children[done], choices, picks)
-        and first <= made.first
-        and made.end <= end
-    }
 
     made = Gauge.new(child, choices, picks)
     (first, end) = (min(first, made.first), max(end, made.end))
@@ -70,16 +63,7 @@ pub fn Gauge.set_pick(
   claim @first == old @first and @end == old @end
 
   if @number == choice { @pick = pick }
-  spec before = @children
   for at, edit child in @children {
-    invariant @children.size == before.size
-    invariant every later in at..before.size { @children[later] == before[later] }
-    invariant every done in 0..at {
-      is_gauge_of(@children[done], component.children[done], choices, changed)
-        and @children[done].first == before[done].first
-        and @children[done].end == before[done].end
-    }
-
     if child.first <= choice < child.end {
       child.set_pick(component.children[at], choice, pick, choices, picks)
     } else {
@@ -110,7 +94,6 @@ fn row_width(children: [Gauge], gap: Width) -> Width {
   for at, child in children {
     invariant total
       == widths_of(children)[..at].sum(width => if width > 0 { width + gap } else { 0 })
-    invariant 0 <= total <= at * 2 * Int.max_value()
 
     if child.width > 0 { total += i128(child.width) + gap }
   }
@@ -224,9 +207,6 @@ proof fn is_untouched(
   } by {
     is_untouched(gauge.children[at], child, choices, picks, choice, pick)
   }
-
-  prove component.children.map(child => width_with(child, choices, changed))
-    == component.children.map(child => width_with(child, choices, picks))
 }
 
 // Stopping at the largest Int in each child gives the same as stopping there in their parent.
@@ -244,17 +224,4 @@ proof fn widths_add_up(component: Component, children: [Gauge], choices: Choices
   exact = component.children.map(child => width_with(child, choices, picks))
   stored = widths_of(children)
   prove every at, own in stored { own == min(exact[at], Int.max_value()) }
-  if component.kind is :row(gap) {
-    if exact.find_where(own => own > Int.max_value()) is some(at) {
-      no_child_is_wider(exact, gap, at)
-      no_child_is_wider(stored, gap, at)
-    } else {
-      prove stored == exact
-    }
-  }
-}
-
-pub proof fn no_child_is_wider(widths: [Int], gap: Width, at: Int) {
-  require 0 <= at < widths.size
-  claim widths[at] <= side_by_side(widths, gap)
 }

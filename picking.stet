@@ -130,21 +130,10 @@ pub proof fn ordinary_width(
     are_picks_for(child, choices, picks)
       and width_with(child, choices, picks) == shown_width(plan.children[at], stage)
   } by {
-    prove every part: Component {
-      if contains(child, part) { contains(component, part) }
-    }
-
     ordinary_width(plan.children[at], child, order, choices, stage)
   }
 
-  prove component.children.map(child => width_with(child, choices, picks))
-    == plan.children.map(child => shown_width(child, stage))
-  if component.kind is :choice(name, _) {
-    prove contains(component, component)
-    all_copies_agree(order, stage)
-    prove choices[name].at(stage).pick == plan.stairs.at(stage).pick
-    prove pick_for(choices, picks, name) == plan.stairs.at(stage).pick
-  }
+  if component.kind is :choice(name, _) { all_copies_agree(order, stage) }
 }
 
 // `least_width` is as narrow as any picks get.

@@ -51,7 +51,6 @@ pub proof fn narrowing_restores_nothing(
 
   if table.spared is some(own) {
     (earlier, later) = (table.stage_for(wide), table.stage_for(narrow))
-    prove earlier <= later
     prove is_no_poorer(own.arrangements[earlier], own.arrangements[later])
     shows_its_picks(table, choice, wide)
     shows_its_picks(table, choice, narrow)

@@ -133,9 +133,7 @@ pub proof fn sparing_picks_nothing_poorer(
   :choice(name, _) = choice.kind else return
   own = sparing.spared else return
   own_stage = sparing.plan.stairs.for_width(width).stage
-  prove stage <= ordinary.order.size and own_stage <= ordinary.order.size
   copies_agree(sparing.plan, ordinary.plan, ordinary.layout, ordinary.order, stage)
-  copies_agree(sparing.plan, ordinary.plan, ordinary.layout, ordinary.order, own_stage)
   prove own_stage <= stage
 
   at = sparing.stage_for(width)
@@ -146,10 +144,7 @@ pub proof fn sparing_picks_nothing_poorer(
   }
 
   prove is_no_poorer(own.arrangements[at], picks_at_stage(own.choices, top_stage))
-  prove top_stage <= own_stage
   ordinary_gets_poorer(own.choices, top_stage, stage)
-  prove sparing_pick(sparing, choice, width) <= own.choices[name].at(stage).pick
-  prove is_planned_as(choice, ordinary.order, own.choices[name])
   planned_in_turn(choice, ordinary.order, own.choices[name], stage)
   all_copies_agree(ordinary.order, stage)
 }
