@@ -75,12 +75,7 @@ pub fn Sparing.new(layout: Component, order: [Text], plan: Plan) -> Sparing {
     var picks = ordinary_picks(choices, stage)
     prove stage <= order.size
     proof ordinary_width(plan, layout, order, choices, stage)
-    spec stage_above = if arrangements.size == 1 {
-      0
-    } else {
-      plan.stairs.for_width(stairs.steps[arrangements.size - 2].width - 1).stage
-    }
-
+    spec stage_above = top_stage(plan, stairs, arrangements.size - 1)
     prove is_no_poorer(above, picks_at_stage(choices, stage_above))
     proof ordinary_gets_poorer(choices, stage_above, stage)
     proof turns_have_come(layout, order, choices, stage)
@@ -263,8 +258,7 @@ pub spec fn is_sparing_of(own: Sparing, plan: Plan, layout: Component, order: [T
     and keeps_up_with(plan, own.choices, own.stairs, own.arrangements)
 }
 
-// Each arrangement is no poorer than the ordinary one at its top width. The first has no top width,
-// and is the ordinary table's first.
+// Each arrangement is no poorer than the ordinary one at its top width.
 pub spec fn keeps_up_with(
   plan: Plan,
   choices: Choices,
@@ -272,8 +266,16 @@ pub spec fn keeps_up_with(
   arrangements: [Picks],
 ) -> Bool {
   stairs.steps.size == arrangements.size and every at, picks in arrangements {
-    stage = if at == 0 { 0 } else { plan.stairs.for_width(stairs.steps[at - 1].width - 1).stage }
-    is_no_poorer(picks, picks_at_stage(choices, stage))
+    is_no_poorer(picks, picks_at_stage(choices, top_stage(plan, stairs, at)))
+  }
+}
+
+// The ordinary plan's stage at the top width of a sparing range. The first range has no top width.
+pub spec fn top_stage(plan: Plan, stairs: Staircase, at: Int) -> Stage {
+  if 0 < at <= stairs.steps.size and stairs.steps[at - 1].width > 0 {
+    plan.stairs.for_width(stairs.steps[at - 1].width - 1).stage
+  } else {
+    0
   }
 }
 

@@ -12,7 +12,7 @@ import ./picking {
 }
 import ./plan { Plan }
 import ./reading { all_copies_agree, copies_agree, shown_by_a_part, shows }
-import ./sparing { ordinary_gets_poorer }
+import ./sparing { ordinary_gets_poorer, top_stage }
 import ./validity { contains }
 
 // The position of the alternative that a sparing table gives a choice at a width, on screen or not.
@@ -137,14 +137,9 @@ pub proof fn sparing_picks_nothing_poorer(
   prove own_stage <= stage
 
   at = sparing.stage_for(width)
-  top_stage = if at == 0 {
-    0
-  } else {
-    sparing.plan.stairs.for_width(own.stairs.steps[at - 1].width - 1).stage
-  }
-
-  prove is_no_poorer(own.arrangements[at], picks_at_stage(own.choices, top_stage))
-  ordinary_gets_poorer(own.choices, top_stage, stage)
+  at_top = top_stage(sparing.plan, own.stairs, at)
+  prove is_no_poorer(own.arrangements[at], picks_at_stage(own.choices, at_top))
+  ordinary_gets_poorer(own.choices, at_top, stage)
   planned_in_turn(choice, ordinary.order, own.choices[name], stage)
   all_copies_agree(ordinary.order, stage)
 }
