@@ -34,7 +34,7 @@ from 510: menu=full search=hidden (logo, links)
 from 150: menu=icon search=hidden (logo, menu icon)
 from 0: overflows (logo, menu icon)
 ```
-demo/main.stet does the same for a shop's page in English and in German. Run it with `stet run demo/main.stet`.
+demo/main.stet does the same for a shop's page in English and in German, with both kinds of table. Run it with `stet run demo/main.stet`.
 
 ## Describing a layout
 Widths are whole numbers from 0 up, in any unit. Round measurements up. A negative width is the caller's bug, and panics, so check a number from outside with `Width.of(n)`.
@@ -45,15 +45,28 @@ Widths are whole numbers from 0 up, in any unit. Round measurements up. A negati
 | `row(children, gap: 0)` | Side by side. A child whose width is 0, such as `row([])`, is absent and gets no gap. |
 | `stack(children)` | One above another, and as wide as the widest. |
 | `choice(name, [alternative(name, component), …])` | One of its alternatives, listed from the richest to the poorest. A choice can be used in several places, and shows the same alternative in all of them. |
-| `Table(layout, order)` | The table. Each entry of `order` names a choice and lets it go on to its next alternative, so a choice with three alternatives is named twice. |
+| `Table(layout, order)` | The ordinary table. Each entry of `order` names a choice and lets it go on to its next alternative, so a choice with three alternatives is named twice. |
+| `Table.sparing(layout, order)` | A table that gives up only what's in the way. See below. |
 
-The order is followed just until the layout fits. A concession that narrows its choice but not the whole layout is made at the next breakpoint, if there is one.
+In the ordinary table, the order is followed just until the layout fits. A concession that narrows its choice but not the whole layout is made at the next breakpoint, if there is one.
 
 A choice passes over an alternative that's no narrower than the one it's showing, and over one that would keep it from reaching its narrowest form later. It does so even if something else keeps the page too wide to need that form, so a later entry of your order may be used in its place. `unused()` lists the alternatives that are never shown.
 
-`Table` fails with a `Problem` if a choice is empty, a name is unknown or means two things, the order names a choice the wrong number of times, or a row's width doesn't fit in an Int.
+Both kinds fail with a `Problem` if a choice is empty, a name is unknown or means two things, the order names a choice the wrong number of times, or a row's width doesn't fit in an Int.
+
+## Ordinary or sparing
+Say that a page is a stack of a header, a body and a footer, and that the body is last in your order. When the body stops fitting, the ordinary table gives up everything before it too. A sparing table changes just the body, and keeps the menu and the footer for as long as they fit.
+
+- **Use a sparing table** if the parts of your layout are independent, as a page's usually are, and you want to show as much as fits. Your order then settles what goes when there's more than one way to fit.
+- **Use the ordinary table** if the order is a rule, such as "never shorten the body while the menu is still full". It also tends to switch at fewer widths, and is much quicker to make for thousands of choices.
+
+Both have the same first range. Each later range of a sparing table starts from the ordinary table's picks at its top width. It goes through the order from last to first, and takes back each concession that the layout fits without, unless the range above had made it too. It repeats that until nothing more comes back. NOTES.md has the exact steps. Choices are taken back one at a time, so there may be a richer arrangement that it doesn't find.
+
+Where nothing fits, it goes on showing its last arrangement that did. So `unused()` also lists the concessions that are never needed.
 
 ## Reading the table
+Both kinds are read in the same ways, and each describes its own arrangements.
+
 | Call | What it gives |
 |-|-|
 | `ranges` | Each range's `min_width`, `max_width`, `needed_width` and `overflows`, widest first. Both ends are included, and the first has no `max_width`. A range's `has(width)` says whether a width is in it. |
@@ -62,7 +75,25 @@ A choice passes over an alternative that's no narrower than the one it's showing
 | `responsible_at(width)` | The content that sets that range's `needed_width`: all of a row, and the widest of a stack. |
 | `unused()` | The alternatives that no width shows, such as a "short" label that's longer in translation. |
 
-Making a table, and `unused`, take time in proportion to the number of components times the length of the order. For a row of 3,000 choices, each takes under half a second. For 30,000, making it takes 6 to 15 s, and `unused` about 45 s. `range_at` is a binary search, and the other lookups walk what's on screen.
+## What it costs
+Making an ordinary table, and `unused`, take time in proportion to the number of components times the length of the order. For a row of 3,000 choices, each takes under half a second. For 30,000, making it takes 6 to 15 s, and `unused` about 45 s. `range_at` is a binary search, and the other lookups walk what's on screen.
+
+A sparing table makes the ordinary one first. Then, for each of its ranges, it measures the layout once and tries each concession that it could take back, in one round or more. A try measures again the rows and stacks around that choice. So for one big stack, the time can grow with the cube of the number of choices, and with the square of the number of alternatives that each has. In a native build:
+
+| Layout | Alternatives for each choice | Ordinary | Sparing |
+|-|-|-|-|
+| A row of 300 choices | 2 | 0.004 s | 0.02 s |
+| A stack of 300 | 2 | 0.003 s | 0.04 s |
+| A stack of 300 | 4 | 0.02 s | 0.4 s |
+| A stack of 300 | 10 | 0.1 s | 4 s |
+| 300 stacks, each inside the next | 2 | 0.004 s | 0.2 s |
+| 300 stacks, each inside the next | 4 | 0.02 s | 1.4 s |
+| A stack of 1,000 | 2 | 0.06 s | 2 s |
+| A stack of 3,000 | 2 | 0.4 s | 37 s |
+
+The stacks have the worst order, with the widest choice last. Copies of a choice inside other choices can add rounds: 300 choices took 5 s when 40 of them each held a copy of the next, and freed it one round at a time.
+
+A sparing table also keeps a copy of the layout, and a number for each choice in each range, which is about 70 MB for 3,000 choices. Its `responsible_at` measures the whole layout, on screen or not, which takes about a millisecond for 300 choices.
 
 Deep nesting can run out of memory or stack. In a native build:
 - Every copy of a component counts, so a choice between a row and a stack of the same parts doubles them. Ten such choices, each inside the last, are instant, and twenty took 1.8 GB.
@@ -70,27 +101,35 @@ Deep nesting can run out of memory or stack. In a native build:
 - With no choices, 100,000 levels worked, and a million panicked.
 
 ## What's proved
-`Table` accepts every layout and order that has none of the problems above. It refuses any other, with a problem that it really has. The calls that describe a layout keep just what they're given.
+`Table` accepts every layout and order that has none of the problems above. It refuses any other, with a problem that it really has. `Table.sparing` accepts just the same ones, and refuses with the same problem. The calls that describe a layout keep just what they're given.
 
-For every table, at every width:
+For every table of either kind, at every width:
 - The width is in exactly one range, and `range_at` finds it.
 - `alternatives_at` gives each choice on screen one of its alternatives, and lists nothing else. Copies of a choice agree, and one arrangement serves a whole range.
 - Drawn that way, the layout needs just the range's `needed_width`. It fits, or else the range is marked as overflowing, and it's marked only when no combination of alternatives fits.
 - At a narrower width, no choice shows a richer alternative, even if it was off screen in between.
 - Each breakpoint is where the wider arrangement stops fitting, and below it is a narrower arrangement or the overflow. So a concession that saves no width has no breakpoint of its own.
-- Nothing is given up before its turn. After each entry of the order, a choice takes the narrowest of the alternatives that are open to it, and the richest if several tie. One is open if its turn has come, it's no richer than the one before, and it wouldn't keep the choice from its narrowest form.
-- With choices picking that way, the order is followed no further than the width demands, and each entry that narrows the whole layout gets a breakpoint. An alternative that's passed over gets none, even if it would have fitted.
 - `responsible_at` gives all of a row and the widest of a stack, in reading order and once for each place. Making any of that content wider would widen the arrangement, and making any other piece narrower wouldn't change its width.
 - `unused` lists each alternative that no width shows, once, and no others.
 
-Making and reading a table always end, and don't panic unless memory or the stack runs out.
+For an ordinary table:
+- Nothing is given up before its turn. After each entry of the order, a choice takes the narrowest of the alternatives that are open to it, and the richest if several tie. One is open if its turn has come, it's no richer than the one before, and it wouldn't keep the choice from its narrowest form.
+- With choices picking that way, the order is followed no further than the width demands, and each entry that narrows the whole layout gets a breakpoint. An alternative that's passed over gets none, even if it would have fitted.
+
+For a sparing table:
+- At each breakpoint, every change is needed. If any one choice that changed were put back to what it had in the range above, or to an alternative in between, the layout wouldn't fit the new range's top width.
+- No choice, on screen or off, has a poorer alternative than the ordinary table picks at that width. So nothing is given up before its turn, or further down the order than the width demands.
+- It has the ordinary table's first range, and overflows at just the same widths.
+
+Making and reading either kind always end, and don't panic unless memory or the stack runs out.
 
 ### Where the proofs stop
 - They take your widths as given, and measure rows and stacks as the table of calls above says. They can't tell whether your renderer does the same.
 - The claims on content are about one arrangement. After a piece of content changes, a new table may choose other arrangements.
-- These are only tested: the order of the entries in `alternatives_at` and `unused`, and the wording of a `Problem`. The times and sizes above were measured by hand.
+- Where several arrangements meet the rules for a sparing table, that it finds the one that going back through the order gives is only tested.
+- These are only tested too: the order of the entries in `alternatives_at` and `unused`, and the wording of a `Problem`. The times and sizes above were measured by hand.
 - That a width isn't negative is checked at run time, where you pass it.
 
-The main claims are in breakpoints.stet and proved.stet.
+The main claims are in breakpoints.stet, proved.stet and sparing_rules.stet.
 
-The tests also check the rules at every width of thousands of random layouts, against a slow model and against every combination of alternatives. They check the refusals on random layouts that are often malformed, and run layouts of 3,000 choices through a built program.
+The tests also check the rules for both kinds on thousands of random layouts, against slow models and against every combination of alternatives. They check the refusals on random layouts that are often malformed, and run layouts of 3,000 choices through a built program. Another checks that sparing tables for rows and stacks of 300 choices, with up to four alternatives each, take under two seconds.
