@@ -11,7 +11,7 @@ These hold for both kinds of table, ordinary and sparing, unless they name one.
 3. A width is marked as overflowing only if no combination of my alternatives fits it.
 4. Narrowing never brings back a richer alternative.
 5. A concession that saves no width never gets a breakpoint of its own: the layout switches only when what it's showing stops fitting.
-6. Nothing is given up before its turn in my order, and the order is followed no further than the width demands. In an ordinary table, no saving is put off once its turn has come, apart from the alternatives that are passed over (see below).
+6. Nothing is given up before its turn in my order, and the order is followed no further than the width demands. In an ordinary table, no saving is put off once its turn has come, apart from the alternatives that are passed over (see README.md).
 7. The content that's named for a threshold is what sets it.
 8. An alternative is reported as unused just when no width shows it.
 9. A valid layout is never refused, and a refusal names a problem that the layout really has.
@@ -19,17 +19,14 @@ These hold for both kinds of table, ordinary and sparing, unless they name one.
 11. At no width does a sparing table show a poorer alternative of a choice than the ordinary table picks there, and the two overflow at just the same widths.
 
 ## Other rules
-- The ordinary table makes a concession that saves the layout nothing along with the next one that does.
-- Fitting wins over the order. In the ordinary table, a choice passes over an alternative that wouldn't make it narrower, and over a dead end, which would keep it from ever reaching its narrowest form. It judges a dead end by its own content alone.
 - A sparing table's first range is the ordinary table's. Each later one has a top width, one below what the range above needs, and reaches down to what its own arrangement needs. That arrangement is found like this:
   1. Start from the ordinary table's picks at the top width, including those off screen.
   2. Go through the order from last to first. The entry that names a choice for the nth time stands for giving up its nth alternative. If the choice is now on a poorer one, take the nth back, in all its copies, so long as the layout still fits the top width and the nth is no richer than what the choice had in the range above. That holds off screen too.
   3. Repeat step 2 until nothing more is taken back.
-- Where a sparing table overflows, it goes on showing its last arrangement that fitted.
 - A sparing table can take back an alternative that the ordinary one passed over, and so show one that the ordinary table reports as unused.
 - Only choices and their alternatives need distinct names. Content may share a name, and content that's on screen twice is named twice.
 - Content whose width is 0 is never named as responsible, and nor are gaps.
 - A layout that can narrow to 0 has no overflowing range.
-- An alternative that was passed over for being no narrower is taken later, if another concession makes it the narrowest. Of those that tie, the richest is taken.
+- In an ordinary table, an alternative that was passed over for being no narrower is taken later, if another concession makes it the narrowest. Of those that tie, the richest is taken.
 - A row is too wide if it doesn't fit in an Int with every choice on its first alternative, even if no width would show that row. If taking an alternative back would put a row that wide on screen, it just doesn't fit, and nothing is refused.
 - If a layout has several problems, one is reported.
