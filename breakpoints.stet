@@ -199,6 +199,19 @@ pub fn Table.range_at(self, width: Width) -> Range {
   @ranges[@ranges.partition_point(range => range.min_width > width)]
 }
 
+// Returns the range to show at a new width, so that a width that wobbles around a breakpoint
+// doesn't make the layout flicker. The range that's `showing` is kept up to `margin` above its
+// widest width, if it's one of this table's.
+pub fn Table.range_to_show(self, showing: Range, width: Width, margin: Width) -> Range {
+  current = @range_at(width)
+  if @range_at(showing.min_width) != showing { return current }
+
+  // The margin never keeps an arrangement that has stopped fitting, or an overflow that has ended.
+  if width < showing.min_width or showing.overflows { return current }
+
+  if width - (showing.max_width else width) <= margin { showing } else { current }
+}
+
 // Maps the name of each choice that's on screen at a width to the name of the alternative that it
 // shows, in reading order. A choice inside an alternative that isn't shown has no entry.
 pub fn Table.alternatives_at(self, width: Width) -> Map<Text, Text> {

@@ -1,0 +1,115 @@
+// Checks `range_to_show` on layouts that were worked out by hand.
+
+import breakpoints { Component, Range, Table, Width, alternative, choice, content, row, stack }
+
+// A choice between "long" and "short" forms of one piece of content.
+fn label(name: Str, long: Width, short: Width) -> Component {
+  choice(name, [
+    alternative("long", content("long {name}", long)),
+    alternative("short", content("short {name}", short)),
+  ])
+}
+
+// The header in README.md. Its ranges begin at 720, 510, 150 and 0.
+fn header() -> Table {
+  search = choice("search", [
+    alternative("field", content("search field", 200)),
+    alternative("hidden", row([])),
+  ])
+
+  Table(row([content("logo", 100), label("menu", 400, 40), search], gap: 10), ["search", "menu"])
+}
+
+// Its widest ranges begin at 884, 832 and 636.
+fn sparing_page() -> Table {
+  top = row([content("logo", 140), label("menu", 420, 44), label("search", 240, 44)], gap: 16)
+  page = stack([top, label("body", 884, 320), label("footer", 362, 110)])
+  Table.sparing(page, ["footer", "search", "menu", "body"])
+}
+
+fn fits(min_width: Width, max_width: Width?) -> Range {
+  Range { min_width, max_width, needed_width: min_width, overflows: false }
+}
+
+const overflow = Range { min_width: 0, max_width: 149, needed_width: 150, overflows: true }
+
+test "a range is kept at its own widths, and up to the margin above them" {
+  showing = fits(510, 719)
+  expect header().range_to_show(showing, each(510, 600, 719, 720, 735), 16) == showing
+  expect header().range_to_show(showing, 736, 16) == fits(720, none)
+}
+
+test "a scrollbar that comes and goes doesn't bring the search back" {
+  table = header()
+  var showing = each(fits(510, 719), fits(720, none))
+  for width in [712, 727, 712, 727] {
+    showing = table.range_to_show(showing, width, 16)
+    expect showing == fits(510, 719)
+    expect table.alternatives_at(showing.min_width).get("search") == "hidden"
+  }
+
+  expect table.range_at(727) == fits(720, none)
+}
+
+test "the margin counts only from the range that's showing" {
+  showing = fits(150, 509)
+  expect header().range_to_show(showing, 525, 16) == showing
+  expect header().range_to_show(showing, 526, 16) == fits(510, 719)
+  expect header().range_to_show(showing, 725, 16) == fits(720, none)
+}
+
+test "the widest range is kept at any greater width, and left for any narrower range" {
+  showing = fits(720, none)
+  expect header().range_to_show(showing, 5_000, 16) == showing
+  expect header().range_to_show(showing, 600, 16) == fits(510, 719)
+  expect header().range_to_show(showing, 100, 16) == overflow
+}
+
+test "with a margin of 0, it switches at the breakpoint" {
+  expect header().range_to_show(fits(510, 719), 720, 0) == fits(720, none)
+  expect header().range_to_show(fits(720, none), 719, 0) == fits(510, 719)
+}
+
+test "a sparing table's range can be kept past the whole of the next one" {
+  showing = fits(636, 831)
+  expect sparing_page().range_to_show(showing, each(850, 891), 60) == showing
+  expect sparing_page().range_to_show(showing, 892, 60) == fits(884, none)
+}
+
+test "a range that this table doesn't have is never kept" {
+  foreign = sparing_page().range_at(636)
+  expect header().range_to_show(foreign, 700, 16) == fits(510, 719)
+  expect header().range_to_show(foreign, 840, 16) == fits(720, none)
+
+  // Each of these differs from one of the header's in a single field.
+  own = fits(510, 719)
+  similar = each(
+    Range { ..own, min_width: 511 },
+    Range { ..own, max_width: 718 },
+    Range { ..own, max_width: none },
+    Range { ..own, needed_width: 509 },
+    Range { ..own, overflows: true },
+  )
+
+  expect header().range_to_show(similar, 600, 16) == own
+  expect header().range_to_show(similar, 725, 16) == fits(720, none)
+}
+
+test "the margin and the width can be the largest Int" {
+  showing = fits(150, 509)
+  expect header().range_to_show(showing, Int.max_value(), Int.max_value()) == showing
+  expect header().range_to_show(showing, Int.max_value(), Int.max_value() - 510) == fits(720, none)
+}
+
+test "the margin doesn't keep an arrangement that has stopped fitting" {
+  margin = each(16, Int.max_value())
+  expect header().range_to_show(fits(720, none), each(719, 704), margin) == fits(510, 719)
+  expect header().range_to_show(fits(150, 509), each(149, 134), margin) == overflow
+  expect sparing_page().range_to_show(fits(884, none), 883, margin) == fits(832, 883)
+}
+
+test "the margin doesn't keep an overflow once the layout fits" {
+  margin = each(16, Int.max_value())
+  expect header().range_to_show(overflow, each(0, 149), margin) == overflow
+  expect header().range_to_show(overflow, each(150, 165), margin) == fits(150, 509)
+}
