@@ -1,6 +1,6 @@
 // Checks the rules in NOTES.md on random layouts, at every width, through the public calls alone.
 
-import breakpoints { Content, Table, Width }
+import breakpoints { Content, Range, Table, Width }
 import ./sketch { Picks, Sample, Sketch, sample }
 
 // Makes many layouts for each generated seed.
@@ -234,4 +234,35 @@ test "a sparing table is never poorer than the ordinary one, and overflows with 
       expect picks_at(sparing, width).all((name, pick) => pick <= picks[name])
     }
   }
+}
+
+// Finds the range to show by trying each width within the margin, and measuring what would be kept.
+fn keep_by_hand(made: Sample, table: Table, showing: Range, width: Width, margin: Width) -> Range {
+  current = table.range_at(width)
+  if not table.ranges.has(showing) { return current }
+  for near in max(width - margin, 0)..=width + margin {
+    if showing.has(near) {
+      fits = made.layout.measure(picks_at(table, showing.min_width)) <= width
+      return if fits and not showing.overflows { showing } else { current }
+    }
+  }
+
+  current
+}
+
+test "the range to show agrees with trying each width in the margin" (seed: u64) {
+  on_many_layouts(seed, (made, table) => {
+    // The two kinds of table have some ranges in common, and some that the other lacks.
+    for showing in ordinary_table(made).ranges + sparing_table(made).ranges {
+      for margin in [0, 1, 5] {
+        for edge in [showing.min_width, showing.max_width else showing.min_width] {
+          for width in max(edge - margin - 1, 0)..=edge + margin + 1 {
+            answer = table.range_to_show(showing, width, margin)
+            expect answer == keep_by_hand(made, table, showing, width, margin)
+            expect table.range_to_show(answer, width, margin) == answer
+          }
+        }
+      }
+    }
+  })
 }
