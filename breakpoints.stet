@@ -203,6 +203,15 @@ pub fn Table.range_at(self, width: Width) -> Range {
 // doesn't make the layout flicker. The range that's `showing` is kept up to `margin` above its
 // widest width, if it's one of this table's.
 pub fn Table.range_to_show(self, showing: Range, width: Width, margin: Width) -> Range {
+  claim terminates
+  claim never panics
+  claim @ranges.has(result)
+
+  spec is_kept = @ranges.has(showing)
+    and not showing.overflows
+    and showing.min_width <= width <= (showing.max_width else width) + margin
+  claim result == if is_kept { showing } else { @range_at(width) }
+
   current = @range_at(width)
   if @range_at(showing.min_width) != showing { return current }
 

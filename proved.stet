@@ -1,7 +1,7 @@
 // The rules in NOTES.md, as they hold for what a caller is given by any table.
 
 import ./arrangement { Arrangement, is_complete, pick_in, setters_of, shows_child, width_of }
-import ./breakpoints { Table, Width }
+import ./breakpoints { Range, Table, Width }
 import ./component { Component, Content }
 import ./meaning { least_width }
 import ./picking { is_no_poorer }
@@ -100,6 +100,61 @@ pub proof fn other_content_does_not(table: Table, width: Width, content: Content
   } by {
     narrower_content(table.layout, shown, content, narrower)
   }
+}
+
+// With a margin of 0, the range to show is the one that the width is in.
+pub proof fn no_margin_keeps_nothing(table: Table, showing: Range, width: Width) {
+  claim table.range_to_show(showing, width, 0) == table.range_at(width)
+}
+
+// Asking again, with the answer, gives the same answer.
+pub proof fn asking_again_changes_nothing(
+  table: Table,
+  showing: Range,
+  width: Width,
+  margin: Width,
+) {
+  spec answer = table.range_to_show(showing, width, margin)
+  claim table.range_to_show(answer, width, margin) == answer
+}
+
+// Read at its lowest width, the range to show fits the real width, unless it's marked as
+// overflowing. It's marked at just the widths that the table marks, whatever the margin.
+pub proof fn what_is_kept_fits(table: Table, showing: Range, width: Width, margin: Width) {
+  spec answer = table.range_to_show(showing, width, margin)
+  claim answer.overflows
+    == (width_of(table.layout, table.alternatives_at(answer.min_width)) > width)
+  claim answer.overflows == table.range_at(width).overflows
+}
+
+// If each answer is passed to the next lookup, with the same margin, narrowing never leads to a
+// wider range, and so never brings back a richer alternative.
+pub proof fn narrowing_shows_no_wider_range(
+  table: Table,
+  showing: Range,
+  wide: Width,
+  narrow: Width,
+  margin: Width,
+) {
+  require narrow <= wide
+
+  spec before = table.range_to_show(showing, wide, margin)
+  claim table.range_to_show(before, narrow, margin).min_width <= before.min_width
+}
+
+// There's no flicker. Once the width has gone from `wide` down to `narrow`, by no more than the
+// margin, no width in between changes the range, so long as the layout fits at `narrow`.
+pub proof fn a_wobble_settles(
+  table: Table,
+  showing: Range,
+  wide: Width,
+  narrow: Width,
+  margin: Width,
+) {
+  require narrow <= wide <= narrow + margin, not table.range_at(narrow).overflows
+
+  spec settled = table.range_to_show(table.range_to_show(showing, wide, margin), narrow, margin)
+  claim every width in narrow..=wide { table.range_to_show(settled, width, margin) == settled }
 }
 
 proof fn none_is_narrower(component: Component, shown: Arrangement) {
