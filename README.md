@@ -71,12 +71,26 @@ Both kinds are read in the same ways, and each describes its own arrangements.
 |-|-|
 | `ranges` | Each range's `min_width`, `max_width`, `needed_width` and `overflows`, widest first. Both ends are included, and the first has no `max_width`. A range's `has(width)` says whether a width is in it. |
 | `range_at(width)` | The range that a width is in. |
+| `range_to_show(showing, width, margin)` | The range to show next, without flicker. See below. |
 | `alternatives_at(width)` | The alternative that each choice on screen shows. Where nothing fits, it's the narrowest arrangement. |
 | `responsible_at(width)` | The content that sets that range's `needed_width`: all of a row, and the widest of a stack. |
 | `unused()` | The alternatives that no width shows, such as a "short" label that's longer in translation. |
 
+### Stopping the flicker at a breakpoint
+A width that wobbles, as when a scrollbar comes and goes, can cross a breakpoint again and again. Pass `range_to_show` the range that you're showing, and read its answer at its lowest width. With the header above:
+
+```stet
+var showing = table.range_at(712)
+for width in [727, 712, 735, 736, 719] {
+  showing = table.range_to_show(showing, width, margin: 16)
+  shown = table.alternatives_at(showing.min_width)
+  Console.print("{width}: {shown["search"]}")  // It's "field" at 736, and otherwise "hidden".
+}
+```
+It keeps your range at its own widths, and up to `margin` above them. Otherwise, or if this table has no range just like yours, it gives the range that the width is in. The margin only delays widening: an arrangement that stops fitting is left at once, and so is the overflowing range when the layout fits again.
+
 ## What it costs
-Making an ordinary table, and `unused`, take time in proportion to the number of components times the length of the order. For a row of 3,000 choices, each takes under half a second. For 30,000, making it takes 6 to 15 s, and `unused` about 45 s. `range_at` is a binary search, and the other lookups walk what's on screen.
+Making an ordinary table, and `unused`, take time in proportion to the number of components times the length of the order. For a row of 3,000 choices, each takes under half a second. For 30,000, making it takes 6 to 15 s, and `unused` about 45 s. `range_at` is a binary search, `range_to_show` is two, and the other lookups walk what's on screen.
 
 A sparing table makes the ordinary one first. Then, for each of its ranges, it measures the layout once and tries each concession that it could take back, in one round or more. A try measures again the rows and stacks around that choice. So for one big stack, the time can grow with the cube of the number of choices, and with the square of the number of alternatives that each has. In a native build:
 
@@ -120,6 +134,11 @@ For a sparing table:
 - At each breakpoint, every change is needed. If any one choice that changed were put back to what it had in the range above, or to an alternative in between, the layout wouldn't fit the new range's top width.
 - No choice, on screen or off, has a poorer alternative than the ordinary table picks at that width. So nothing is given up before its turn, or further down the order than the width demands.
 - It has the ordinary table's first range, and overflows at just the same widths.
+
+For `range_to_show`, on either kind and with any margin:
+- It keeps the range that you pass just when that's one of this table's, doesn't overflow, and has the width in it or at most the margin above it. Otherwise it gives the range that the width is in, as it always does with a margin of 0. Asking again with the answer changes nothing.
+- Read at its lowest width, the answer fits the width that you passed, or else is marked as overflowing. It's marked at just the widths where `range_at`'s answer is.
+- If you pass each answer to the next lookup, with the same margin, narrowing never leads to a wider range. And once the width has dropped by no more than the margin, to one where the layout fits, wobbling between those two widths never changes the range.
 
 Making and reading either kind always end, and don't panic unless memory or the stack runs out.
 
