@@ -87,7 +87,7 @@ for width in [727, 712, 735, 736, 719] {
   Console.print("{width}: {shown["search"]}")  // It's "field" at 736, and otherwise "hidden".
 }
 ```
-It keeps your range at its own widths, and up to `margin` above them. Otherwise, or if this table has no range just like yours, it gives the range that the width is in. The margin only delays widening: an arrangement that stops fitting is left at once, and so is the overflowing range when the layout fits again.
+It keeps your range at its own widths, and up to `margin` above them. Otherwise, or if this table has no range just like yours, it gives the range that the width is in. The margin only delays widening: an arrangement that stops fitting is left at once, and so is the overflowing range when the layout fits again. So a wobble that dips into the overflow can still flicker, both in `overflows` and in the alternatives shown.
 
 ## What it costs
 Making an ordinary table, and `unused`, take time in proportion to the number of components times the length of the order. For a row of 3,000 choices, each takes under half a second. For 30,000, making it takes 6 to 15 s, and `unused` about 45 s. `range_at` is a binary search, `range_to_show` is two, and the other lookups walk what's on screen.
@@ -115,7 +115,7 @@ Deep nesting can run out of memory or stack. In a native build:
 - With no choices, 100,000 levels worked, and a million panicked.
 
 ## What's proved
-`Table` accepts every layout and order that has none of the problems above. It refuses any other, with a problem that it really has. `Table.sparing` accepts just the same ones, and refuses with the same problem. The calls that describe a layout keep just what they're given.
+Both kinds of table accept every layout and order that has none of the problems under "Describing a layout". They refuse any other, both with the same problem, and it's one that the layout or order really has. The calls that describe a layout keep just what they're given.
 
 For every table of either kind, at every width:
 - The width is in exactly one range, and `range_at` finds it.
@@ -127,8 +127,9 @@ For every table of either kind, at every width:
 - `unused` lists each alternative that no width shows, once, and no others.
 
 For an ordinary table:
-- Nothing is given up before its turn. After each entry of the order, a choice takes the narrowest of the alternatives that are open to it, and the richest if several tie. One is open if its turn has come, it's no richer than the one before, and it wouldn't keep the choice from its narrowest form.
-- With choices picking that way, the order is followed no further than the width demands, and each entry that narrows the whole layout gets a breakpoint. An alternative that's passed over gets none, even if it would have fitted.
+- Nothing is given up before its turn.
+- After each entry of the order, every choice takes the narrowest alternative whose turn has come, and the richest if several tie. But it never goes back, and it passes over one that would keep it from reaching its narrowest form, even if that one would have fitted.
+- With choices picking that way, the order is followed no further than the width demands, and each entry that narrows the whole layout gets a breakpoint.
 
 For a sparing table:
 - At each breakpoint, every change is needed. If any one choice that changed were put back to what it had in the range above, or to an alternative in between, the layout wouldn't fit the new range's top width.
@@ -136,19 +137,25 @@ For a sparing table:
 - It has the ordinary table's first range, and overflows at just the same widths.
 
 For `range_to_show`, on either kind and with any margin:
-- It keeps the range that you pass just when that's one of this table's, doesn't overflow, and has the width in it or at most the margin above it. Otherwise it gives the range that the width is in, as it always does with a margin of 0. Asking again with the answer changes nothing.
-- Read at its lowest width, the answer fits the width that you passed, or else is marked as overflowing. It's marked at just the widths where `range_at`'s answer is.
-- If you pass each answer to the next lookup, with the same margin, narrowing never leads to a wider range. And once the width has dropped by no more than the margin, to one where the layout fits, wobbling between those two widths never changes the range.
+- It keeps your range if that's one of this table's, it doesn't overflow, and the width is in it or at most the margin above it. Otherwise it gives the range that the width is in.
+- With a margin of 0, it always gives the range that the width is in.
+- Asking again with the answer changes nothing.
+- The answer's arrangement fits the width that you passed, unless nothing would. Just then, it's marked as overflowing.
+
+And if you pass each answer to the next lookup, with the same margin:
+- Narrowing never leads to a wider range.
+- If the width wobbles between two values that are at most the margin apart, and the layout fits at both, the range stops changing once the width has come down to the lower one.
 
 Making and reading either kind always end, and don't panic unless memory or the stack runs out.
 
 ### Where the proofs stop
 - They take your widths as given, and measure rows and stacks as the table of calls above says. They can't tell whether your renderer does the same.
-- The claims on content are about one arrangement. After a piece of content changes, a new table may choose other arrangements.
-- Where several arrangements meet the rules for a sparing table, that it finds the one that going back through the order gives is only tested.
+- The rule for `responsible_at` is about one arrangement. After a piece of content changes, a new table may choose other arrangements.
+- The rules on what's given up are about the range that a width is in. `range_to_show` can keep a concession for up to the margin longer.
+- Several arrangements can meet the rules for a sparing table. It's only tested that your order decides among them, as "Ordinary or sparing" describes.
 - These are only tested too: the order of the entries in `alternatives_at` and `unused`, and the wording of a `Problem`. The times and sizes above were measured by hand.
 - That a width isn't negative is checked at run time, where you pass it.
 
 The main claims are in breakpoints.stet, proved.stet and sparing_rules.stet.
 
-The tests also check the rules for both kinds on thousands of random layouts, against slow models and against every combination of alternatives. They check the refusals on random layouts that are often malformed, and run layouts of 3,000 choices through a built program. Another checks that sparing tables for rows and stacks of 300 choices, with up to four alternatives each, take under two seconds.
+The tests also check the rules for both kinds on thousands of random layouts, against slow models and against every combination of alternatives. They check the refusals on random layouts that are often malformed, and run layouts of 3,000 choices through a built program. Another checks that sparing tables for rows and stacks of 300 choices, with up to four alternatives each, take under two seconds. No choice is used twice in that test, and a stack whose rows all share one has taken over 4 s.
