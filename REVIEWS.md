@@ -45,3 +45,40 @@ All of it ran in a separate project that added this package with `stet add`.
 - An empty row, an empty choice, unknown and clashing names, a miscounted order, and the largest width and margin. A negative width panics, as README.md says.
 - The gaps that README.md names. A dead end is passed over even where the page has room for it, which the owner has accepted. I looked for a richer arrangement that a sparing table misses, in my model's tables of 65,000 small layouts, and found none.
 - Times for about 30 rows and stacks of 300 choices, with other orders, ties, larger alternatives and shared choices. Only those with shared choices took over two seconds.
+
+## 2027-01-07, at b7aee26
+A second look at the same code, so the two bugs above still stand. It found one more bug, and two gaps for the owner to decide. The first gap is likelier to hurt a user than the bug is.
+
+### Bug
+**A sparing table for a stack of 300 choices takes over two seconds if the stack also holds plain content.** Unlike bug 2 above, it needs no shared choice.
+- **Input:** one stack, like a long article. For each i from 0 to 299, it has a choice `s{i}` among content of 1200 + i, 900 + i, 600 + i and 300 + i, and then 10 paragraphs, each a piece of content of 200. The order names `s0` three times, then `s1`, and so on.
+- **Right answer:** under two seconds, by the ticket and the last line of NOTES.md. It's a stack of 300 choices with four alternatives each, and isn't among README.md's slower extremes.
+- **What it did:** 2.4 to 2.9 s in a native build, and 4.3 to 5.5 s with 20 paragraphs after each choice. With each choice and its paragraphs wrapped in a stack of their own, which is the same page, those took 0.3 to 0.4 s and 0.5 to 0.6 s. The ordinary table took 0.02 s.
+
+### For the owner to decide
+**1. Should a label that's never shown make a sparing table go against the order?** It can today, when a translation makes a "short" label longer than the long one.
+
+```stet
+fn forms(name: Str, widths: [Int]) -> Component {
+  choice(name, widths.map(width => alternative("{width}", content(name, width))))
+}
+
+header = row([forms("help", [90, 30]), forms("buy", [160, 250, 40]), forms("menu", [400, 40])])
+page = stack([header, forms("body", [800, 100])])
+table = Table.sparing(page, ["help", "buy", "menu", "buy", "body"])
+```
+- **What it does:** from 590 to 649, the menu is an icon (40), and help is still long (90).
+- **What I'd expect:** the full menu, and help short. That needs 590, so it fits, and help is first in the order. README.md says that "your order then settles what goes when there's more than one way to fit".
+- **What changes it:** the full menu stays down to 590 if buy's 250 is 120, or if the header is a table by itself. Yet `unused()` lists the 250 as never shown, and the body is already short from 799 down.
+- **Why it isn't listed as a bug:** it's just what your three steps in NOTES.md give, so mending it means changing them. Until then, that sentence of README.md holds only with an exception, which it doesn't name.
+- **How often:** in 3 of 10,000 random layouts whose alternatives had any widths, and in none of 10,000 whose alternatives never got wider. Neither set had nested or shared choices.
+
+**2. Do the two seconds hold for a program built as JavaScript?** README.md's times are native, but the promise doesn't say, and a web page would run the JavaScript. On node, the stack in the bug took 0.7 s with no paragraphs, 2.3 to 2.4 s with 3 after each choice, and 5.7 s with 10. The rows and flat stacks of test/sparing.stet took at most 1.2 s.
+
+### What I tried
+All of it ran in a separate project that added this package with `stet add`, apart from the last line.
+- A JavaScript build on node against a native one, on 20,000 random layouts with nested and shared choices, half of them with widths that can pass 2^53. Both kinds gave the same ranges, alternatives, responsible content, unused alternatives and refusals, as did `range_to_show` with a huge width and margin. I didn't try a browser.
+- Each range of a sparing table against every combination of alternatives that's no richer than the range above, on the two sets of layouts in gap 1. It never missed a richer arrangement that fits. Gap 1 was the only kind of difference: another arrangement fitted, and the order preferred it.
+- Other shapes, in a native build. A row of 300 choices among 3,000 pieces of content, a row of 300 stacks, a row of 299 choices inside a stack, 200 tabs that drop off one at a time, and 1,000 choices each inside the last all took under half a second for a sparing table. A grid of 2,000 rows that share 30 columns took 2.1 s. Both kinds can be made and read at 100,000 levels with no choices.
+- A choice with one alternative, a choice inside one of the same name, and the wording of the refusals.
+- In a fresh clone, the demo runs, and `stet release` passes.
