@@ -172,3 +172,48 @@ test "taking back an alternative that's too wide for an Int just doesn't fit" {
     "0 to 20: overflows",
   ]
 }
+
+// A choice among pieces of content, whose alternatives are named for their widths.
+fn forms(name: Str, widths: [Width]) -> Component {
+  choice(name, widths.map(width => alternative("{width}", content(name, width))))
+}
+
+fn shop(buy: Component) -> Component {
+  stack([row([forms("help", [90, 30]), buy, forms("menu", [400, 40])]), forms("body", [800, 100])])
+}
+
+test "a short label that's longer in translation doesn't overrule the order" {
+  longer: Width = each(250, 700)
+  page = shop(forms("buy", [160, longer, 40]))
+  table = Table.sparing(page, ["help", "buy", "menu", "buy", "body"])
+  expect changes(table) == [
+    "800 and up: help=90 buy=160 menu=400 body=800",
+    "650 to 799: body=100",
+    "590 to 649: help=30",
+    "230 to 589: menu=40",
+    "110 to 229: buy=40",
+    "0 to 109: overflows",
+  ]
+
+  expect table.unused() == [("buy", "{longer}")]
+}
+
+test "an alternative that holds a choice isn't tried in place of a plain one" {
+  card = choice("card", [
+    alternative("label", forms("label", [103, 56])),
+    alternative("73", content("card", 73)),
+    alternative("32", content("card", 32)),
+  ])
+
+  page = stack([forms("banner", [110, 20]), card])
+  table = Table.sparing(page, ["card", "label", "card", "banner"])
+  expect changes(table) == [
+    "110 and up: banner=110 card=label label=103",
+    "103 to 109: banner=20",
+    "73 to 102: card=73",
+    "32 to 72: card=32",
+    "0 to 31: overflows",
+  ]
+
+  expect table.unused() == [("label", "56")]
+}
