@@ -1,11 +1,15 @@
 // Checks the rules in NOTES.md on random layouts, at every width, through the public calls alone.
 
 import breakpoints { Content, Range, Table, Width }
-import ./sketch { Picks, Sample, Sketch, sample }
+import ./sketch { Picks, Sample, Sketch, flat_sample, sample }
 
 // Makes many layouts for each generated seed.
 fn samples(seed: u64) -> List<Sample> {
   List.filled_by(20, offset => sample(seed *% 20 +% u64(offset)))
+}
+
+fn flat_samples(seed: u64) -> List<Sample> {
+  List.filled_by(20, offset => flat_sample(seed *% 20 +% u64(offset)))
 }
 
 fn ordinary_table(made: Sample) -> Table { Table(made.layout.component(), made.order) }
@@ -193,6 +197,32 @@ test "a sparing table agrees with taking concessions back by hand" (seed: u64) {
     for at, picks in expected {
       expect table.ranges[at].min_width == made.layout.measure(picks)
       expect table.alternatives_at(table.ranges[at].min_width).into_list() == on_screen(made, picks)
+    }
+  }
+}
+
+// Says whether an arrangement makes each concession, from the last in the order to the first. Of
+// two such lists, the order prefers the lesser.
+fn concessions_made(made: Sample, picks: Picks) -> List<Bool> {
+  List
+    .filled_by(made.order.size, at => {
+      picks[made.order[at]] > made.order[..at].count(turn => turn == made.order[at])
+    })
+    .reversed()
+}
+
+test "with no choice inside another, a sparing range shows what the order prefers" (seed: u64) {
+  for made in flat_samples(seed) {
+    table = sparing_table(made)
+    var allowed = made.all_picks()
+    for range in table.ranges.filter(range => not range.overflows) {
+      top = range.max_width else continue
+      above = picks_at(table, top + 1)
+      allowed.retain(picks => {
+        picks.all((name, pick) => pick >= above[name]) and made.layout.measure(picks) <= top
+      })
+
+      expect allowed.min_by(picks => concessions_made(made, picks)) == picks_at(table, top)
     }
   }
 }

@@ -25,13 +25,44 @@ pub fn sample(seed: u64) -> Sample {
   var generator = Generator { rng: random.new(seed) }
   parts = generator.several(2, 3)
   layout: Sketch = if generator.rng.chance(0.5) { :across(parts, 1) } else { :down(parts) }
+  order = generator.shuffled_order()
+  Sample { layout, choices: generator.choices, order }
+}
+
+// Makes a layout of three or four choices, with none inside another, and some used twice. Their
+// alternatives have any widths, in any order. Below them is a wide body that's last in the order,
+// so that a sparing table has the whole order to take back.
+pub fn flat_sample(seed: u64) -> Sample {
+  var generator = Generator { rng: random.new(seed) }
+  var parts = List<Sketch>()
+  for number in 0..generator.rng.between(3, 4) {
+    options = List.filled_by(generator.rng.between(2, 4), _ => generator.sketch(0))
+    made: Sketch = :either("choice {number}", options)
+    generator.choices.push(made)
+    parts.grow_by(if generator.rng.chance(0.2) { 2 } else { 1 }, made)
+  }
+
+  parts.push(generator.sketch(0))
+  while parts.size > 1 {
+    generator.rng.shuffle(edit parts)
+    group = parts.split_off(generator.rng.below(parts.size - 1))
+    gap = generator.rng.below(3)
+    parts.push(if generator.rng.chance(0.7) { :across(group, gap) } else { :down(group) })
+  }
+
+  body: Sketch = :either("body", [:leaf("body", generator.rng.below(60)), :down([])])
+  order = generator.shuffled_order() + ["body"]
+  Sample { layout: :down(parts + [body]), choices: generator.choices + [body], order }
+}
+
+fn Generator.shuffled_order(edit self) -> List<Text> {
   var order = List<Text>()
-  for made in generator.choices {
+  for made in @choices {
     if made is :either(name, options) { order.grow_by(options.size - 1, name) }
   }
 
-  generator.rng.shuffle(edit order)
-  Sample { layout, choices: generator.choices, order }
+  @rng.shuffle(edit order)
+  order
 }
 
 fn Generator.several(edit self, fewest: Int, depth: Int) -> List<Sketch> {
