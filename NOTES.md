@@ -7,7 +7,7 @@ The ticket for `range_to_show` keeps the range that's showing at any width withi
 2. **Should the margin keep the overflowing range?** Today it doesn't, by rule 3. Showing 0 to 149, a width of 150 gives 150 to 509. Keeping the range would report an overflow where the layout fits. Both ranges have the same arrangement, so only `overflows` can flicker there.
 
 ## Rules that must always hold
-These hold for both kinds of table, ordinary and sparing, unless they name one. They hold for what `range_to_show` tells me to show too, except that it can keep a concession for up to the margin longer than rules 6 and 11 allow.
+These hold for both kinds of table, ordinary and sparing, unless they name one. They hold for what `range_to_show` tells me to show too, except that it can keep a concession for up to the margin longer than rules 6, 11 and 15 allow.
 
 1. Every whole-number width, from 0 up, is in exactly one range.
 2. What I'm told to show fits at every width of its range, unless the range is marked as overflowing.
@@ -23,11 +23,12 @@ These hold for both kinds of table, ordinary and sparing, unless they name one. 
 12. `range_to_show` always gives one of this table's ranges: the one that I passed, or the one that the new width is in.
 13. With a margin of 0, it gives the range that the new width is in.
 14. Asking it again, with its answer and the same width and margin, gives the same answer.
+15. Where no choice is inside another, each sparing range below the first, unless it overflows, shows the arrangement that my order prefers, among all that fit its top width and have no choice richer than in the range above. Of two arrangements, my order prefers the one that does without the latest concession that only one of them makes.
 
 ## Other rules
 - A sparing table's first range is the ordinary table's. Each later one has a top width, one below what the range above needs, and reaches down to what its own arrangement needs. That arrangement is found like this:
   1. Start from the ordinary table's picks at the top width, including those off screen.
-  2. Go through the order from last to first. The entry that names a choice for the nth time stands for giving up its nth alternative. If the choice is now on a poorer one, take the nth back, in all its copies, so long as the layout still fits the top width and the nth is no richer than what the choice had in the range above. That holds off screen too.
+  2. Go through the order from last to first. The entry that names a choice for the nth time stands for giving up its nth alternative. The nth is up for taking back if the choice is now on a poorer one, and the nth is no richer than what the choice had in the range above. If it holds a choice, try it. If it holds none, compare it with the choice's richer alternatives that hold none either and that the range above allows, and try the narrowest of them all, or the richest if several tie. Take what's tried, in all the choice's copies, so long as the layout still fits the top width. That holds off screen too.
   3. Repeat step 2 until nothing more is taken back.
 - A sparing table can take back an alternative that the ordinary one passed over, and so show one that the ordinary table reports as unused.
 - Only choices and their alternatives need distinct names. Content may share a name, and content that's on screen twice is named twice.

@@ -57,10 +57,12 @@ Both kinds fail with a `Problem` if a choice is empty, a name is unknown or mean
 ## Ordinary or sparing
 Say that a page is a stack of a header, a body and a footer, and that the body is last in your order. When the body stops fitting, the ordinary table gives up everything before it too. A sparing table changes just the body, and keeps the menu and the footer for as long as they fit.
 
-- **Use a sparing table** if the parts of your layout are independent, as a page's usually are, and you want to show as much as fits. Your order then settles what goes when there's more than one way to fit.
+- **Use a sparing table** if the parts of your layout are independent, as a page's usually are, and you want to show as much as fits. Your order then settles what goes when there's more than one way to fit. But where one choice is inside another, your order may not get its way.
 - **Use the ordinary table** if the order is a rule, such as "never shorten the body while the menu is still full". It also tends to switch at fewer widths, and is much quicker to make for thousands of choices.
 
-Both have the same first range. Each later range of a sparing table starts from the ordinary table's picks at its top width. It goes through the order from last to first, and takes back each concession that the layout fits without, unless the range above had made it too. It repeats that until nothing more comes back. NOTES.md has the exact steps. Choices are taken back one at a time, so there may be a richer arrangement that it doesn't find.
+Both have the same first range. Each later range of a sparing table starts from the ordinary table's picks at its top width. It goes through the order from last to first, and takes back each concession that the layout fits without, unless the range above had made it too. It goes straight to a richer alternative that's no wider, if neither holds a choice, so a "short" label that's longer in translation takes no room from anything else. It repeats that until nothing more comes back. NOTES.md has the exact steps.
+
+If no choice is inside another, that finds the arrangement that your order prefers, among all that fit the top width and have no choice richer than in the range above. Of two arrangements, your order prefers the one that does without the latest concession that only one of them makes. Where one choice is inside another, there may be a richer arrangement, or one that your order prefers, that it doesn't find, since choices are taken back one at a time.
 
 Where nothing fits, it goes on showing its last arrangement that did. So `unused()` also lists the concessions that are never needed.
 

@@ -2,23 +2,23 @@
 
 import ./component { Component }
 import ./meaning { is_plan_of }
-import ./picking { are_choices_of, are_picks_for, is_planned_as, picks_at_stage, shows_with }
+import ./picking { are_choices_of, are_picks_for, describes, is_plain, picks_at_stage, shows_with }
 import ./plan { Plan }
-import ./staircase { Stage, Staircase }
+import ./staircase { Stage, Staircase, Width }
 import ./validity { contains, has_choice, has_clear_names, is_named }
 
-// Each choice's staircase in the ordinary plan, by its name, in reading order. A choice's number is
-// its position here, so its copies share one.
-pub type Choices = Map<Text, Staircase>
+// A choice's staircase in the ordinary plan, and the width of each alternative that's plain, which
+// means that it holds no choice.
+pub data Choice { stairs: Staircase, plain_widths: List<Width?> }
+
+// Each choice by its name, in reading order. A choice's number is its position here, so its copies
+// share one.
+pub type Choices = Map<Text, Choice>
 
 // The position of the alternative that each choice picks, on screen or not, by the choice's number.
 pub type Picks = List<Size>
 
-pub fn choices_of(
-  plan: Plan,
-  layout: ProofOnly<Component>,
-  order: ProofOnly<List<Text>>,
-) -> Choices {
+pub fn choices_of(plan: Plan, layout: Component, order: ProofOnly<List<Text>>) -> Choices {
   proved require order.size <= Size.max_items()
     and is_plan_of(plan, layout, order)
     and has_clear_names(layout)
@@ -33,24 +33,30 @@ pub fn choices_of(
 fn add_choices(
   plan: Plan,
   edit choices: Choices,
-  component: ProofOnly<Component>,
+  component: Component,
   order: ProofOnly<List<Text>>,
 ) {
   proved require order.size <= Size.max_items() and is_plan_of(plan, component, order)
-  claim every name, stairs in old choices { choices.get(name) == stairs }
-  claim every name, stairs in choices {
-    (old choices).has(name) or is_found_in(component, order, name, stairs)
+  claim every name, choice in old choices { choices.get(name) == choice }
+  claim every name, choice in choices {
+    (old choices).has(name) or is_found_in(component, order, name, choice)
   }
 
   claim every part: Component {
     if contains(component, part) and part.kind is :choice(name, _) { choices.has(name) }
   }
 
-  if plan.kind is :choice(name, _) and not choices.has(name) { choices[name] = plan.stairs }
+  if plan.kind is :choice(name, _) and not choices.has(name) {
+    plain_widths = List<Width?>.filled_by(plan.children.size, at => {
+      if holds_a_choice(component.children[at]) { none } else { plan.children[at].width_at(0) }
+    })
+
+    choices[name] = Choice { stairs: plan.stairs, plain_widths }
+  }
 
   spec before = choices
   for at, child in plan.children {
-    invariant every name, stairs in before { choices.get(name) == stairs }
+    invariant every name, choice in before { choices.get(name) == choice }
 
     invariant every done in 0..at {
       every part: Component {
@@ -60,14 +66,42 @@ fn add_choices(
       }
     }
 
-    add_choices(child, edit choices, proof_only(component.children[at]), order)
+    add_choices(child, edit choices, component.children[at], order)
   }
 }
 
-spec fn is_found_in(component: Component, order: [Text], name: Text, stairs: Staircase) -> Bool {
+spec fn is_found_in(component: Component, order: [Text], name: Text, choice: Choice) -> Bool {
   any part: Component {
-    contains(component, part) and is_named(part, name) and is_planned_as(part, order, stairs)
+    contains(component, part) and is_named(part, name) and describes(choice, part, order)
   }
+}
+
+fn holds_a_choice(component: Component) -> Bool {
+  claim result == not is_plain(component)
+
+  component.kind is :choice(_, _) or component.children.any(child => holds_a_choice(child))
+}
+
+// Returns the alternative to try when the one at `given_up` is up for taking back. If that's plain,
+// it's the narrowest of the plain ones in `richest..=given_up`, and the richest if several tie.
+pub fn Choice.stand_in(self, richest: Size, given_up: Size) -> Size {
+  proved require richest <= given_up < @plain_widths.size
+  claim richest <= result <= given_up
+  claim if @plain_widths[given_up] is none {
+    result == given_up
+  } else {
+    @plain_widths[result] is some(narrowest) and every at in richest..=given_up {
+      if @plain_widths[at] is some(width) { narrowest <= width }
+    }
+  }
+
+  var narrowest = @plain_widths[given_up] else return given_up
+  var best = given_up
+  for at in reverse richest..given_up {
+    if @plain_widths[at] is some(width) and width <= narrowest { (best, narrowest) = (at, width) }
+  }
+
+  best
 }
 
 pub fn number_of(choices: Choices, name: Str) -> Size {
@@ -78,7 +112,7 @@ pub fn number_of(choices: Choices, name: Str) -> Size {
 pub fn ordinary_picks(choices: Choices, stage: Stage) -> Picks {
   claim result == picks_at_stage(choices, stage)
 
-  List.filled_by(choices.size, number => choices.value_at(number).at(stage).pick)
+  List.filled_by(choices.size, number => choices.value_at(number).stairs.at(stage).pick)
 }
 
 // Records the alternative that each choice on screen shows, in reading order.

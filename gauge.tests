@@ -10,7 +10,7 @@ fn label(name: Str, long: Width, short: Width) -> Component {
 }
 
 fn numbered(layout: Component, order: List<Text>) -> Choices {
-  choices_of(Plan.new(layout, order), proof_only(layout), proof_only(order))
+  choices_of(Plan.new(layout, order), layout, proof_only(order))
 }
 
 // It has a choice inside another, a copy of that one, and a child with no width.

@@ -1,12 +1,12 @@
 // Says what a list of picks means, for the claims to use. None of this runs, and it's kept apart
 // from the code that it judges.
 
-import ./choices { Choices }
+import ./choices { Choice, Choices }
 import ./component { Component }
-import ./meaning { is_plan_of, largest, least_width, shown_width, side_by_side }
+import ./meaning { is_plan_of, largest, least_width, richest_width, shown_width, side_by_side }
 import ./plan { Plan }
 import ./reading { all_copies_agree }
-import ./staircase { Stage, Staircase }
+import ./staircase { Stage, Staircase, Width }
 import ./validity { contains }
 
 // The position of the alternative that the choice of this name picks, or -1 if it has no pick.
@@ -85,12 +85,28 @@ pub spec fn needs_every_change(
   }
 }
 
-// Each choice in the layout has the staircase that the ordinary plan gives it.
+// Each choice in the layout is described under its name.
 pub spec fn are_choices_of(choices: Choices, component: Component, order: [Text]) -> Bool {
   every part: Component {
     if contains(component, part) and part.kind is :choice(name, _) {
-      choices.has(name) and is_planned_as(part, order, choices[name])
+      choices.has(name) and describes(choices[name], part, order)
     }
+  }
+}
+
+// It has the staircase that the ordinary plan gives the part, and the part's plain widths.
+pub spec fn describes(choice: Choice, part: Component, order: [Text]) -> Bool {
+  is_planned_as(part, order, choice.stairs) and are_plain_widths_of(choice.plain_widths, part)
+}
+
+// It isn't a choice, and has none inside it.
+pub spec fn is_plain(component: Component) -> Bool {
+  component.kind is not :choice(_, _) and every child in component.children { is_plain(child) }
+}
+
+pub spec fn are_plain_widths_of(widths: [Width?], choice: Component) -> Bool {
+  widths.size == choice.children.size and every at, child in choice.children {
+    if is_plain(child) { widths[at] == richest_width(child) } else { widths[at] is none }
   }
 }
 
@@ -107,7 +123,7 @@ pub proof fn planned_in_turn(part: Component, order: [Text], stairs: Staircase, 
 
 // What the ordinary table picks at a stage.
 pub spec fn picks_at_stage(choices: Choices, stage: Stage) -> [Size] {
-  choices.entry_list().map(entry => entry.value.at(stage).pick)
+  choices.entry_list().map(entry => entry.value.stairs.at(stage).pick)
 }
 
 // The ordinary table's picks need just the width that its plan says.

@@ -47,7 +47,7 @@ pub fn Sparing.new(layout: Component, order: [Text], plan: Plan) -> Sparing {
   proved require has_clear_names(layout) and every name in order { has_choice(layout, name) }
   claim is_sparing_of(result, plan, layout, order)
 
-  choices = choices_of(plan, proof_only(layout), proof_only(order))
+  choices = choices_of(plan, layout, proof_only(order))
   concessions = concessions_of(order, choices)
   proof ordinary_width(plan, layout, order, choices, 0)
   var arrangements: List<Picks> = [ordinary_picks(choices, 0)]
@@ -161,13 +161,15 @@ fn take_back(
       Concession { choice, given_up } = concession
       if not (above[choice] <= given_up < picks[choice]) { continue }
 
-      spec tried = picks.with_item_at(choice, given_up)
+      // A richer alternative that's narrower leaves more room for what comes earlier in the order.
+      pick = choices.value_at(choice).stand_in(above[choice], given_up)
+      spec tried = picks.with_item_at(choice, pick)
       proof richer_picks_exist(layout, choices, picks, old picks)
       proof richer_picks_exist(layout, choices, tried, old picks)
       prove tried.with_item_at(choice, picks[choice]) == picks
-      gauge.set_pick(layout, choice, given_up, proof_only(choices), proof_only(picks))
+      gauge.set_pick(layout, choice, pick, proof_only(choices), proof_only(picks))
       if gauge.width <= top {
-        picks[choice] = given_up
+        picks[choice] = pick
         prove picks == tried
         has_changed = true
       } else {
@@ -312,10 +314,10 @@ proof fn turns_have_come(layout: Component, order: [Text], choices: Choices, sta
   require are_choices_of(choices, layout, order), stage <= order.size
   require every name, _ in choices { has_choice(layout, name) }
   claim every entry in choices.entry_list() {
-    entry.value.at(stage).pick <= order.count(turn => turn == entry.key)
+    entry.value.stairs.at(stage).pick <= order.count(turn => turn == entry.key)
   }
 
-  prove every name, stairs in choices {
-    stairs.at(stage).pick <= order[..stage].count(turn => turn == name)
+  prove every name, choice in choices {
+    choice.stairs.at(stage).pick <= order[..stage].count(turn => turn == name)
   }
 }

@@ -140,6 +140,6 @@ pub proof fn sparing_picks_nothing_poorer(
   at_top = top_stage(sparing.plan, own.stairs, at)
   prove is_no_poorer(own.arrangements[at], picks_at_stage(own.choices, at_top))
   ordinary_gets_poorer(own.choices, at_top, stage)
-  planned_in_turn(choice, ordinary.order, own.choices[name], stage)
+  planned_in_turn(choice, ordinary.order, own.choices[name].stairs, stage)
   all_copies_agree(ordinary.order, stage)
 }

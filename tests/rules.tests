@@ -160,6 +160,21 @@ test "the table agrees with following the order by hand" (seed: u64) {
   }
 }
 
+// Returns the alternative that step 2 in NOTES.md tries, when the one at `position` is up for
+// taking back.
+fn try_in_place_of(made: Sample, name: Str, position: Int, above: Picks) -> Int {
+  found = made.choices.first_where(known => known is :either(own, _) and own == name)
+  some(:either(_, options)) = found else panic("the order names only choices")
+  if not options[position].alternatives().is_empty() { return position }
+
+  var plain = List<(Int, Int)>()
+  for at in above[name]..=position {
+    if options[at].alternatives().is_empty() { plain.push((options[at].measure(above), at)) }
+  }
+
+  plain.sorted()[0].1
+}
+
 // Finds a sparing range's picks by the three steps in NOTES.md.
 fn take_back(made: Sample, above: Picks, top: Width) -> Picks {
   var picks = follow_order(made, top)
@@ -167,11 +182,11 @@ fn take_back(made: Sample, above: Picks, top: Width) -> Picks {
     before = copy picks
     for at, name in reverse made.order {
       nth = made.order[..at + 1].count(turn => turn == name)
+      if not (picks[name] > nth - 1 >= above[name]) { continue }
+
       var tried = copy picks
-      tried[name] = nth - 1
-      if picks[name] > tried[name] >= above[name] and made.layout.measure(tried) <= top {
-        picks = tried
-      }
+      tried[name] = try_in_place_of(made, name, nth - 1, above)
+      if made.layout.measure(tried) <= top { picks = tried }
     }
 
     if picks == before { return picks }

@@ -217,3 +217,26 @@ test "an alternative that holds a choice isn't tried in place of a plain one" {
 
   expect table.unused() == [("label", "56")]
 }
+
+test "an alternative that holds a choice is tried as it is, so the order may not get its way" {
+  buy = choice("buy", [
+    alternative("160", content("buy", 160)),
+    alternative("offer", row([forms("offer", [250])])),
+    alternative("40", content("buy", 40)),
+  ])
+
+  table = Table.sparing(shop(buy), ["help", "buy", "menu", "buy", "body"])
+  expect changes(table)[2..4] == ["290 to 649: menu=40", "230 to 289: help=30"]
+}
+
+test "a plain alternative is compared with richer ones beyond one that holds a choice" {
+  buy = choice("buy", [
+    alternative("160", content("buy", 160)),
+    alternative("offer", forms("offer", [700])),
+    alternative("250", content("buy", 250)),
+    alternative("40", content("buy", 40)),
+  ])
+
+  table = Table.sparing(shop(buy), ["help", "buy", "buy", "menu", "buy", "body"])
+  expect changes(table)[2..4] == ["590 to 649: help=30", "230 to 589: menu=40"]
+}
