@@ -113,3 +113,41 @@ test "the margin doesn't keep an overflow once the layout fits" {
   expect header().range_to_show(overflow, each(0, 149), margin) == overflow
   expect header().range_to_show(overflow, each(150, 165), margin) == fits(150, 509)
 }
+
+// Both kinds have ranges that begin at 556, 196, 188 and 0. The last concession saves less than a
+// scrollbar takes.
+fn help_bar(is_sparing: Bool) -> Table {
+  layout = row([content("logo", 100), label("menu", 400, 40), label("help", 36, 28)], gap: 10)
+  order: List<Text> = ["menu", "help"]
+  if is_sparing { Table.sparing(layout, order) } else { Table(layout, order) }
+}
+
+const bar_overflow = Range { min_width: 0, max_width: 187, needed_width: 188, overflows: true }
+
+test "a scrollbar that takes the width into the overflow doesn't bring help's word back" {
+  table = help_bar(each(false, true))
+  expect table.ranges == [fits(556, none), fits(196, 555), fits(188, 195), bar_overflow]
+
+  var showing = fits(196, 555)
+  for width in [182, 197, 182, 197] {
+    showing = table.range_to_show(showing, width, 16)
+    expect showing == if width == 182 { bar_overflow } else { fits(188, 195) }
+    expect table.alternatives_at(showing.min_width).get("help") == "short"
+  }
+}
+
+test "the overflowing range is answered as the range just above it would be" {
+  table = help_bar(each(false, true))
+  expect table.range_to_show(bar_overflow, 187, 16) == bar_overflow
+  expect table.range_to_show(bar_overflow, each(188, 211), 16) == fits(188, 195)
+  expect table.range_to_show(bar_overflow, 212, 16) == fits(196, 555)
+  expect table.range_to_show(bar_overflow, 600, 16) == fits(556, none)
+  expect table.range_to_show(bar_overflow, 195, 0) == fits(188, 195)
+  expect table.range_to_show(bar_overflow, 196, 0) == fits(196, 555)
+  expect table.range_to_show(bar_overflow, Int.max_value(), Int.max_value()) == fits(188, 195)
+}
+
+test "another table's overflowing range keeps nothing" {
+  table = help_bar(each(false, true))
+  expect table.range_to_show(header().range_at(0), 197, 16) == fits(196, 555)
+}
