@@ -143,7 +143,8 @@ pub proof fn narrowing_shows_no_wider_range(
 }
 
 // There's no flicker. Once the width has gone from `wide` down to `narrow`, by no more than the
-// margin, no width in between changes the range, so long as the layout fits at `narrow`.
+// margin, no width in between changes the alternatives, even if nothing fits there. If the layout
+// does fit at `narrow`, the range doesn't change either.
 pub proof fn a_wobble_settles(
   table: Table,
   showing: Range,
@@ -151,10 +152,22 @@ pub proof fn a_wobble_settles(
   narrow: Width,
   margin: Width,
 ) {
-  require narrow <= wide <= narrow + margin, not table.range_at(narrow).overflows
+  require narrow <= wide <= narrow + margin
 
   spec settled = table.range_to_show(table.range_to_show(showing, wide, margin), narrow, margin)
-  claim every width in narrow..=wide { table.range_to_show(settled, width, margin) == settled }
+  claim every width in narrow..=wide {
+    answer = table.range_to_show(settled, width, margin)
+    table.alternatives_at(answer.min_width) == table.alternatives_at(settled.min_width)
+      and (answer == settled or table.range_at(narrow).overflows)
+  }
+
+  // One such width makes no difference to the next, so that holds however long the wobble goes on.
+  claim every width in narrow..=wide {
+    every next in narrow..=wide {
+      table.range_to_show(table.range_to_show(settled, width, margin), next, margin)
+        == table.range_to_show(settled, next, margin)
+    }
+  }
 }
 
 proof fn none_is_narrower(component: Component, shown: Arrangement) {
