@@ -1,10 +1,7 @@
 # Notes
 
 ## Open questions about the spec
-The ticket for `range_to_show` keeps the range that's showing at any width within the margin of it. In two cases that would break a rule below which the ticket doesn't give up, so the rule wins, and the answer is the range that the new width is in. The examples use README.md's header and a margin of 16.
-
-1. **Should the margin also count below a range?** Today it doesn't, by rule 2. Showing 720 and up, a width of 710 gives 510 to 719. Keeping the range would draw 720 of content in 710, with no mark of overflow. The flicker still stops, since the search then stays hidden until 736.
-2. **Should the margin keep the overflowing range?** Today it doesn't, by rule 3. Showing 0 to 149, a width of 150 gives 150 to 509. Keeping the range would report an overflow where the layout fits. Both ranges have the same arrangement, so only `overflows` can flicker there.
+None.
 
 ## Rules that must always hold
 These hold for both kinds of table, ordinary and sparing, unless they name one. They hold for what `range_to_show` tells me to show too, except that it can keep a concession for up to the margin longer than rules 6, 11 and 15 allow.
@@ -20,10 +17,11 @@ These hold for both kinds of table, ordinary and sparing, unless they name one. 
 9. A valid layout is never refused, and a refusal names a problem that the layout really has.
 10. At each breakpoint of a sparing table, every change is needed. If any one choice that changed were put back to what it had in the range above, or to an alternative in between, the layout wouldn't fit the new range's top width.
 11. At no width does a sparing table show a poorer alternative of a choice than the ordinary table picks there, and the two overflow at just the same widths.
-12. `range_to_show` always gives one of this table's ranges: the one that I passed, or the one that the new width is in.
+12. `range_to_show` always gives one of this table's ranges: the one that I passed, the one that the new width is in, or, if I passed this table's overflowing range, the one just above that.
 13. With a margin of 0, it gives the range that the new width is in.
 14. Asking it again, with its answer and the same width and margin, gives the same answer.
 15. Where no choice is inside another, each sparing range below the first, unless it overflows, shows the arrangement that my order prefers, among all that fit its top width and have no choice richer than in the range above. Of two arrangements, my order prefers the one that does without the latest concession that only one of them makes.
+16. If the width wobbles between two values at most the margin apart, the alternatives that `range_to_show` tells me to show stop changing once it has come down to the lower one, even if nothing fits there.
 
 ## Other rules
 - A sparing table's first range is the ordinary table's. Each later one has a top width, one below what the range above needs, and reaches down to what its own arrangement needs. That arrangement is found like this:
@@ -37,5 +35,5 @@ These hold for both kinds of table, ordinary and sparing, unless they name one. 
 - In an ordinary table, an alternative that was passed over for being no narrower is taken later, if another concession makes it the narrowest. Of those that tie, the richest is taken.
 - A row is too wide if it doesn't fit in an Int with every choice on its first alternative, even if no width would show that row. If taking an alternative back would put a row that wide on screen, it just doesn't fit, and nothing is refused.
 - If a layout has several problems, one is reported.
-- `range_to_show` keeps the range that's showing if the new width is in it, or if it doesn't overflow and the new width is at most the margin above its `max_width`. It keeps only a range that equals one of this table's in all four fields, whichever table it came from.
+- `range_to_show` counts a range as this table's only if it equals one of this table's in all four fields, whichever table it came from. That goes for the overflowing range too.
 - A sparing table for a row or a stack of 300 choices, with up to four alternatives each, takes under two seconds to make. The slower extremes in README.md are accepted.

@@ -89,10 +89,12 @@ for width in [727, 712, 735, 736, 719] {
   Console.print("{width}: {shown["search"]}")  // It's "field" at 736, and otherwise "hidden".
 }
 ```
-It keeps your range at its own widths, and up to `margin` above them. Otherwise, or if this table has no range just like yours, it gives the range that the width is in. The margin only delays widening: an arrangement that stops fitting is left at once, and so is the overflowing range when the layout fits again. So a wobble that dips into the overflow can still flicker, both in `overflows` and in the alternatives shown.
+It keeps your range at its own widths, and up to `margin` above them. Otherwise, or if this table has no range just like yours, it gives the range that the width is in. The margin only delays widening: an arrangement that stops fitting is left at once.
+
+If you pass this table's overflowing range, it answers as if you had passed the range just above it, which has the same arrangement. So the answer can be a third range, besides yours and the one that the width is in. A wobble that dips into the overflow doesn't swap the alternatives back and forth, but `overflows` still comes and goes with the width.
 
 ## What it costs
-Making an ordinary table, and `unused`, take time in proportion to the number of components times the length of the order. For a row of 3,000 choices, each takes under half a second. For 30,000, making it takes 6 to 15 s, and `unused` about 45 s. `range_at` is a binary search, `range_to_show` is two, and the other lookups walk what's on screen.
+Making an ordinary table, and `unused`, take time in proportion to the number of components times the length of the order. For a row of 3,000 choices, each takes under half a second. For 30,000, making it takes 6 to 15 s, and `unused` about 45 s. `range_at` is a binary search, `range_to_show` is three, and the other lookups walk what's on screen.
 
 A sparing table makes the ordinary one first. Then, for each of its ranges, it measures the layout once and tries each concession that it could take back, in one round or more. A try measures again the rows and stacks around that choice. So for one big stack, the time can grow with the cube of the number of choices, and with the square of the number of alternatives that each has. In a native build:
 
@@ -139,14 +141,14 @@ For a sparing table:
 - It has the ordinary table's first range, and overflows at just the same widths.
 
 For `range_to_show`, on either kind and with any margin:
-- It keeps your range if that's one of this table's, it doesn't overflow, and the width is in it or at most the margin above it. Otherwise it gives the range that the width is in.
+- It takes this table's overflowing range for the one just above it. It then keeps your range if that's one of this table's, and the width is in it or at most the margin above it. Otherwise it gives the range that the width is in.
 - With a margin of 0, it always gives the range that the width is in.
 - Asking again with the answer changes nothing.
 - The answer's arrangement fits the width that you passed, unless nothing would. Just then, it's marked as overflowing.
 
 And if you pass each answer to the next lookup, with the same margin:
 - Narrowing never leads to a wider range.
-- If the width wobbles between two values that are at most the margin apart, and the layout fits at both, the range stops changing once the width has come down to the lower one.
+- If the width wobbles between two values that are at most the margin apart, the alternatives shown stop changing once it has come down to the lower one, even if nothing fits there. If the layout fits there, the range stops changing too.
 
 Making and reading either kind always end, and don't panic unless memory or the stack runs out.
 

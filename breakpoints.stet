@@ -201,24 +201,31 @@ pub fn Table.range_at(self, width: Width) -> Range {
 
 // Returns the range to show at a new width, so that a width that wobbles around a breakpoint
 // doesn't make the layout flicker. The range that's `showing` is kept up to `margin` above its
-// widest width, if it's one of this table's.
+// widest width, if it's one of this table's. The overflowing range counts as the one just above it,
+// which has the same arrangement.
 pub fn Table.range_to_show(self, showing: Range, width: Width, margin: Width) -> Range {
   claim terminates
   claim never panics
   claim @ranges.has(result)
 
-  spec is_kept = @ranges.has(showing)
-    and not showing.overflows
-    and showing.min_width <= width <= (showing.max_width else width) + margin
-  claim result == if is_kept { showing } else { @range_at(width) }
+  spec passed = if showing.overflows and @ranges.has(showing) {
+    @ranges[@ranges.size - 2]
+  } else {
+    showing
+  }
+
+  spec is_kept =
+    @ranges.has(passed) and passed.min_width <= width <= (passed.max_width else width) + margin
+  claim result == if is_kept { passed } else { @range_at(width) }
 
   current = @range_at(width)
   if @range_at(showing.min_width) != showing { return current }
 
-  // The margin never keeps an arrangement that has stopped fitting, or an overflow that has ended.
-  if width < showing.min_width or showing.overflows { return current }
+  // This is the range in which that arrangement fits. The margin never keeps it once it doesn't.
+  fitting = @range_at(showing.needed_width)
+  if width < fitting.min_width { return current }
 
-  if width - (showing.max_width else width) <= margin { showing } else { current }
+  if width - (fitting.max_width else width) <= margin { fitting } else { current }
 }
 
 // Maps the name of each choice that's on screen at a width to the name of the alternative that it

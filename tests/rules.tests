@@ -284,11 +284,12 @@ test "a sparing table is never poorer than the ordinary one, and overflows with 
 // Finds the range to show by trying each width within the margin, and measuring what would be kept.
 fn keep_by_hand(made: Sample, table: Table, showing: Range, width: Width, margin: Width) -> Range {
   current = table.range_at(width)
-  if not table.ranges.has(showing) { return current }
+  position = table.ranges.find(showing) else return current
+  passed = if showing.overflows { table.ranges[position - 1] } else { showing }
   for near in max(width - margin, 0)..=width + margin {
-    if showing.has(near) {
-      fits = made.layout.measure(picks_at(table, showing.min_width)) <= width
-      return if fits and not showing.overflows { showing } else { current }
+    if passed.has(near) {
+      fits = made.layout.measure(picks_at(table, passed.min_width)) <= width
+      return if fits { passed } else { current }
     }
   }
 
@@ -300,7 +301,9 @@ test "the range to show agrees with trying each width in the margin" (seed: u64)
     // The two kinds of table have some ranges in common, and some that the other lacks.
     for showing in ordinary_table(made).ranges + sparing_table(made).ranges {
       for margin in [0, 1, 5] {
-        for edge in [showing.min_width, showing.max_width else showing.min_width] {
+        // An overflowing range's margin starts from the top of the range just above it.
+        top = table.range_at(showing.needed_width).max_width else showing.needed_width
+        for edge in Set.of([showing.min_width, showing.max_width else showing.min_width, top]) {
           for width in max(edge - margin - 1, 0)..=edge + margin + 1 {
             answer = table.range_to_show(showing, width, margin)
             expect answer == keep_by_hand(made, table, showing, width, margin)
