@@ -1,0 +1,63 @@
+// Makes sparing tables for pages of 300 choices among plain content, and checks that each takes
+// under two seconds.
+
+import breakpoints { Component, Range, Table, Width, alternative, choice, content, row, stack }
+
+fn forms(name: Str, widths: [Width]) -> Component {
+  choice(name, widths.map(width => alternative("{width}", content(name, width))))
+}
+
+fn section(number: Int) -> Component {
+  forms("s{number}", [1200 + number, 900 + number, 600 + number, 300 + number])
+}
+
+fn pieces(width: Width) -> List<Component> { List.filled(20, content("piece", width)) }
+
+// The order is done with each section before it starts on the next.
+fn turns(sections: Int) -> List<Text> { List.filled_by(3 * sections, at => "s{at / 3}") }
+
+fn make_in_time(title: Str, layout: Component, order: [Text]) -> Table {
+  start = Clock.monotonic()
+  table = Table.sparing(layout, order)
+  took = Clock.monotonic() - start
+  Console.print("{title}: {table.ranges.size} ranges in {took}")
+  if took >= 2s { panic("{title}: too slow") }
+  table
+}
+
+fn check_ranges(table: Table, count: Int, widest: Width, narrowest: Width) {
+  if table.ranges.size != count { panic("the wrong number of ranges") }
+  if table.ranges[0].min_width != widest { panic("the wrong first range") }
+  if table.ranges[count - 1] != (Range {
+    min_width: 0,
+    max_width: narrowest - 1,
+    needed_width: narrowest,
+    overflows: true,
+  }) {
+    panic("the wrong widths overflow")
+  }
+}
+
+fn long_article() {
+  parts = List.filled_by(300, number => [section(number)] + pieces(200))
+  table = make_in_time("an article", stack(parts.flat_map(part => part)), turns(300))
+  check_ranges(table, 902, 1499, 599)
+}
+
+fn list_with_a_badge() {
+  badge = forms("badge", [20, 10])
+  rows = List.filled_by(299, number => row([section(number)] + pieces(10) + [badge]))
+  table = make_in_time("a list", stack(rows), turns(299) + ["badge"])
+  check_ranges(table, 900, 1718, 808)
+  for range in table.ranges {
+    is_small = table.alternatives_at(range.min_width)["badge"] == "10"
+    if is_small != (range.min_width <= 817) { panic("the wrong badge at {range.min_width}") }
+  }
+
+  if table.range_at(817).max_width != 817 { panic("the badge changes at the wrong width") }
+}
+
+fn main() {
+  long_article()
+  list_with_a_badge()
+}
