@@ -57,7 +57,59 @@ fn list_with_a_badge() {
   if table.range_at(817).max_width != 817 { panic("the badge changes at the wrong width") }
 }
 
+type Outline = stack | row
+
+// Where each section's 20 pieces of plain content go.
+type Pieces = between_rows | in_rows | in_alternatives
+
+// Where each section's copy of the shared choice goes.
+type Badge = absent | between_rows | in_rows
+
+fn page(outline: Outline, plain: Pieces, shared: Badge) -> Component {
+  badge = forms("badge", [40, 30, 20, 10])
+  var parts = List<Component>()
+  for number in 0..298 {
+    own = choice("s{number}", List.filled_by(4, form => {
+      text = content("text", 300 * (4 - form) + number)
+      extra = pieces(10).first_items(if plain is :in_alternatives { 5 } else { 0 })
+      alternative("form {form}", row([text] + extra))
+    }))
+
+    var cells: List<Component> = [own]
+    if shared is :in_rows { cells.insert(0, badge) }
+    if plain is :in_rows { cells.append(pieces(10)) }
+    parts.push(row(cells, gap: 1))
+    if shared is :between_rows { parts.push(badge) }
+    if plain is :between_rows { parts.append(pieces(10)) }
+  }
+
+  // The body is the widest part and the last in the order, so there's the most to take back.
+  whole = match outline {
+    :stack => stack(parts)
+    :row => row(parts, gap: 1)
+  }
+
+  stack([whole, forms("body", [1_000_000, 0])])
+}
+
+// Tries every way to combine them, with the shared choice at either end of the order.
+fn every_kind_of_page() {
+  for outline in Outline.all {
+    for plain in Pieces.all {
+      for shared in Badge.all {
+        badge: List<Text> = if shared is :absent { [] } else { ["badge", "badge", "badge"] }
+        for order in Set.of([badge + turns(298), turns(298) + badge]) {
+          title = "a {outline}, pieces {plain}, badge {shared}, {order[0]} first"
+          table = make_in_time(title, page(outline, plain, shared), order + ["body"])
+          if table.ranges.size < 3 * 298 { panic("{title}: too few ranges to be a hard case") }
+        }
+      }
+    }
+  }
+}
+
 fn main() {
   long_article()
   list_with_a_badge()
+  every_kind_of_page()
 }
