@@ -6,6 +6,7 @@ import ./component { Component, Content, Kind }
 import ./drawing { measures }
 import ./meaning { largest, side_by_side }
 import ./picking { are_picks_for, pick_for, width_with }
+import ./routes { Route, has_copy, reach_every_copy }
 import ./staircase { Width }
 
 // How wide a component is, and each of its children, on screen or not.
@@ -18,39 +19,34 @@ pub type Gauge {
   // If it's a choice, these are its number and the position of the alternative that it picks.
   pub readonly number: Size?,
   pub readonly pick: Size,
-
-  // Its own number and those of all the choices inside it are in `first..end`.
-  pub readonly first: Size,
-  pub readonly end: Size,
 }
 
 pub fn Gauge.new(component: Component, choices: Choices, picks: Picks) -> Gauge {
   proved require are_picks_for(component, choices, picks)
   claim is_gauge_of(result, component, choices, picks) and has_shape_of(result, component)
 
-  var number: Size? = none, pick: Size = 0, first: Size = choices.size, end: Size = 0
+  var number: Size? = none, pick: Size = 0
   if component.kind is :choice(name, _) {
     own = number_of(choices, name)
-    (number, pick, first, end) = (own, picks[own], own, own + 1)
+    (number, pick) = (own, picks[own])
   }
 
   var children = List<Gauge>()
   for child in component.children {
     invariant every done, made in children { has_shape_of(made, component.children[done]) }
 
-    made = Gauge.new(child, choices, picks)
-    (first, end) = (min(first, made.first), max(end, made.end))
-    children.push(made)
+    children.push(Gauge.new(child, choices, picks))
   }
 
   proof widths_add_up(component, children, choices, picks)
-  Gauge { width: width_from(component.kind, children, pick), children, number, pick, first, end }
+  Gauge { width: width_from(component.kind, children, pick), children, number, pick }
 }
 
-// Gives every copy of one choice another pick, and measures again just the parts that may hold one.
+// Gives every copy of one choice another pick, and measures again just the parts that hold one.
 pub fn Gauge.set_pick(
   edit self,
   component: Component,
+  routes: [Route],
   choice: Size,
   pick: Size,
   choices: ProofOnly<Choices>,
@@ -58,17 +54,15 @@ pub fn Gauge.set_pick(
 ) {
   spec changed = picks.with_item_at(choice, pick)
   proved require choice < picks.size and is_gauge_of(self, component, choices, picks)
+  proved require choice < choices.size
+    and reach_every_copy(routes, component, choices.key_at(choice))
   proved require are_picks_for(component, choices, changed)
   claim is_gauge_of(self, component, choices, changed)
-  claim @first == old @first and @end == old @end
 
   if @number == choice { @pick = pick }
-  for at, edit child in @children {
-    if child.first <= choice < child.end {
-      child.set_pick(component.children[at], choice, pick, choices, picks)
-    } else {
-      proof is_untouched(child, component.children[at], choices, picks, choice, pick)
-    }
+  for route in routes {
+    edit child = @children[route.at]
+    child.set_pick(component.children[route.at], route.onward, choice, pick, choices, picks)
   }
 
   proof widths_add_up(component, @children, choices, changed)
@@ -170,7 +164,7 @@ pub spec fn is_gauge_of(
 ) -> Bool {
   if component.kind is :choice(name, _) {
     number = gauge.number else return false
-    if choices.position(name) != number or not (gauge.first <= number < gauge.end) { return false }
+    if choices.position(name) != number { return false }
     if gauge.pick != pick_for(choices, picks, name) { return false }
   }
 
@@ -178,14 +172,12 @@ pub spec fn is_gauge_of(
     and gauge.width == min(width_with(component, choices, picks), Int.max_value())
     and every at, child in gauge.children {
       is_gauge_of(child, component.children[at], choices, picks)
-        and gauge.first <= child.first
-        and child.end <= gauge.end
     }
 }
 
 spec fn widths_of(gauges: [Gauge]) -> [Int] { gauges.map(gauge => Int(gauge.width)) }
 
-// A choice that's outside a gauge's numbers makes no difference to it.
+// A choice makes no difference to a component that has no copy of it.
 proof fn is_untouched(
   gauge: Gauge,
   component: Component,
@@ -195,7 +187,7 @@ proof fn is_untouched(
   pick: Size,
 ) {
   require is_gauge_of(gauge, component, choices, picks), choice < picks.size
-  require not (gauge.first <= choice < gauge.end)
+  require choice < choices.size, not has_copy(component, choices.key_at(choice))
 
   spec changed = picks.with_item_at(choice, pick)
   claim is_gauge_of(gauge, component, choices, changed)

@@ -1,6 +1,7 @@
 import ./breakpoints { alternative, choice, content, row, stack }
 import ./choices { add_alternatives, choices_of, ordinary_picks }
 import ./plan { Plan }
+import ./routes { routes_to }
 
 fn label(name: Str, long: Width, short: Width) -> Component {
   choice(name, [
@@ -28,6 +29,14 @@ test "choices are numbered in reading order, and copies share a number" {
   expect ordinary_picks(choices, 2) == [0, 1, 1]
 }
 
+test "routes lead to each copy of a choice, and nowhere else" {
+  (layout, _) = page()
+  in_nav = Route { at: 1, onward: [Route { at: 0, onward: [] }] }
+  expect routes_to(layout, "link")
+    == [Route { at: 0, onward: [in_nav, Route { at: 2, onward: [] }] }]
+  expect routes_to(layout, "banner") == [Route { at: 1, onward: [] }]
+}
+
 test "picks that the order never leads to can be measured and read" {
   (layout, choices) = page()
   gauge = Gauge.new(layout, choices, [1, 0, 0])
@@ -46,7 +55,8 @@ test "changing a pick gives what measuring afresh does" {
   var gauge = Gauge.new(layout, choices, picks)
   changed = each(0..3)
   pick = 1 - picks[changed]
-  gauge.set_pick(layout, changed, pick, proof_only(choices), proof_only(picks))
+  routes = routes_to(layout, choices.key_at(changed))
+  gauge.set_pick(layout, routes, changed, pick, proof_only(choices), proof_only(picks))
   picks[changed] = pick
   expect gauge == Gauge.new(layout, choices, picks)
 }

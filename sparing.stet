@@ -14,6 +14,7 @@ import ./picking {
   ordinary_width, picks_at_stage, richer_picks_exist, shows_with, width_with,
 }
 import ./plan { Plan }
+import ./routes { Route, reach_every_copy, routes_to }
 import ./staircase { Stage, Staircase, Step, Width }
 import ./validity { has_choice, has_clear_names }
 
@@ -49,6 +50,7 @@ pub fn Sparing.new(layout: Component, order: [Text], plan: Plan) -> Sparing {
 
   choices = choices_of(plan, layout, proof_only(order))
   concessions = concessions_of(order, choices)
+  routes = List.filled_by(choices.size, number => routes_to(layout, choices.key_at(number)))
   proof ordinary_width(plan, layout, order, choices, 0)
   var arrangements: List<Picks> = [ordinary_picks(choices, 0)]
   var stairs = Staircase.new(plan.width_at(0))
@@ -80,7 +82,7 @@ pub fn Sparing.new(layout: Component, order: [Text], plan: Plan) -> Sparing {
     proof ordinary_gets_poorer(choices, stage_above, stage)
     proof turns_have_come(layout, order, choices, stage)
     prove is_no_poorer(above, picks)
-    width = take_back(layout, choices, concessions, above, top, edit picks)
+    width = take_back(layout, choices, routes, concessions, above, top, edit picks)
     proof no_picks_are_narrower(layout, choices, picks)
     stairs.descend(Step { stage: arrangements.size, width })
     arrangements.push(picks)
@@ -119,6 +121,7 @@ fn concessions_of(order: [Text], choices: Choices) -> List<Concession> {
 fn take_back(
   layout: Component,
   choices: Choices,
+  routes: [List<Route>],
   concessions: [Concession],
   above: Picks,
   top: Width,
@@ -126,6 +129,9 @@ fn take_back(
 ) -> Width {
   proved require are_picks_for(layout, choices, picks) and is_no_poorer(above, picks)
   proved require width_with(layout, choices, picks) <= top < Int.max_value()
+  proved require routes.size == choices.size == picks.size
+    and every number, own in routes { reach_every_copy(own, layout, choices.key_at(number)) }
+
   proved require every concession in concessions { concession.choice < picks.size }
   proved require every number, pick in picks {
     every position in 0..pick { gives_up(concessions, number, position) }
@@ -167,13 +173,20 @@ fn take_back(
       proof richer_picks_exist(layout, choices, picks, old picks)
       proof richer_picks_exist(layout, choices, tried, old picks)
       prove tried.with_item_at(choice, picks[choice]) == picks
-      gauge.set_pick(layout, choice, pick, proof_only(choices), proof_only(picks))
+      gauge.set_pick(layout, routes[choice], choice, pick, proof_only(choices), proof_only(picks))
       if gauge.width <= top {
         picks[choice] = pick
         prove picks == tried
         has_changed = true
       } else {
-        gauge.set_pick(layout, choice, picks[choice], proof_only(choices), proof_only(tried))
+        gauge.set_pick(
+          layout,
+          routes[choice],
+          choice,
+          picks[choice],
+          proof_only(choices),
+          proof_only(tried),
+        )
       }
     }
   }

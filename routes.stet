@@ -1,0 +1,40 @@
+// Finds the copies of a choice, so that a change to it can go straight to them.
+
+import ./component { Component }
+
+// The child at position `at` is a copy of the choice, or has copies that `onward` leads to.
+pub data Route { at: Size, onward: List<Route> }
+
+// Returns a route for each child that is or holds a choice of this name, in reading order.
+pub fn routes_to(component: Component, name: Text) -> List<Route> {
+  claim reach_every_copy(result, component, name)
+
+  var routes = List<Route>()
+  for at, child in component.children {
+    onward = routes_to(child, name)
+    if not onward.is_empty() or (child.kind is :choice(own, _) and own == name) {
+      routes.push(Route { at, onward })
+    }
+  }
+
+  routes
+}
+
+// They go into each child that has a copy, and into none twice.
+pub spec fn reach_every_copy(routes: [Route], component: Component, name: Text) -> Bool {
+  routes.all_distinct(route => route.at)
+    and (every route in routes {
+      route.at < component.children.size
+        and reach_every_copy(route.onward, component.children[route.at], name)
+    })
+    and every at, child in component.children {
+      if has_copy(child, name) {
+        any route in routes { route.at == at }
+      }
+    }
+}
+
+pub spec fn has_copy(component: Component, name: Text) -> Bool {
+  (component.kind is :choice(own, _) and own == name)
+    or any child in component.children { has_copy(child, name) }
+}
