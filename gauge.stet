@@ -60,13 +60,34 @@ pub fn Gauge.set_pick(
   claim is_gauge_of(self, component, choices, changed)
 
   if @number == choice { @pick = pick }
+
+  // Taking a concession back nearly always widens a child. A row or a stack can follow that without
+  // going over its other children, of which a long page has thousands.
+  var is_stale = component.kind is :choice(_, _)
   for route in routes {
     edit child = @children[route.at]
+    before = child.width
     child.set_pick(component.children[route.at], route.onward, choice, pick, choices, picks)
+    if child.width < before { is_stale = true }
+    if not is_stale {
+      @width = widened(component.kind, @width, before, child.width)
+    }
   }
 
   proof widths_add_up(component, @children, choices, changed)
-  @width = width_from(component.kind, @children, @pick)
+  if is_stale { @width = width_from(component.kind, @children, @pick) }
+}
+
+// Returns the new width of a row or a stack, when one of its children grows from `before` to
+// `after`.
+fn widened(kind: Kind, width: Width, before: Width, after: Width) -> Width {
+  proved require before <= after
+
+  :row(gap) = kind else return max(width, after)
+
+  // A child that had no width needs a gap now, unless it's alone.
+  new_gap = if before == 0 and after > 0 and width > 0 { gap } else { 0 }
+  Int(min(i128(width) + (after - before) + new_gap, Int.max_value()))
 }
 
 fn width_from(kind: Kind, children: [Gauge], pick: Size) -> Width {

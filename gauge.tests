@@ -61,6 +61,20 @@ test "changing a pick gives what measuring afresh does" {
   expect gauge == Gauge.new(layout, choices, picks)
 }
 
+test "so does changing one from or to no width, or the largest" {
+  widths: List<Width> = [0, 5, Int.max_value()]
+  part = choice("part", widths.map(width => alternative("{width}", content("part", width))))
+  parts = List.filled(each(1, 2), part) + [content("other", each(0, 3, 9))]
+  layout = each(row(parts), row(parts, gap: 2), stack(parts))
+  choices = numbered(layout, ["part", "part"])
+  (before, after) = (each(0..3), each(0..3))
+  picks: Picks = [before]
+  var gauge = Gauge.new(layout, choices, picks)
+  routes = routes_to(layout, "part")
+  gauge.set_pick(layout, routes, 0, after, proof_only(choices), proof_only(picks))
+  expect gauge == Gauge.new(layout, choices, [after])
+}
+
 test "a row that's too wide for an Int counts as the largest Int" {
   layout = row([label("a", 1, Int.max_value()), label("b", 1, Int.max_value())], gap: 1)
   choices = numbered(layout, ["a", "b"])
