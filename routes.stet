@@ -11,8 +11,12 @@ pub fn routes_to(component: Component, name: Text) -> List<Route> {
 
   var routes = List<Route>()
   for at, child in component.children {
+    if child.kind is :content(_) { continue }
+
     onward = routes_to(child, name)
     if not onward.is_empty() or (child.kind is :choice(own, _) and own == name) {
+      // Most of these lists hold one route, and a deep layout has a list for each level and choice.
+      if routes.is_empty() { routes.reserve_exact(1) }
       routes.push(Route { at, onward })
     }
   }
