@@ -64,13 +64,44 @@ pub fn Gauge.set_pick(
   // Taking a concession back nearly always widens a child. A row or a stack can follow that without
   // going over its other children, of which a long page has thousands.
   var is_stale = component.kind is :choice(_, _)
-  for route in routes {
-    edit child = @children[route.at]
-    before = child.width
-    child.set_pick(component.children[route.at], route.onward, choice, pick, choices, picks)
-    if child.width < before { is_stale = true }
+  proof widths_add_up(component, @children, choices, picks)
+  for done, route in routes {
+    invariant @children.size == component.children.size
+    invariant every at, child in @children {
+      if any taken in routes[..done] { taken.at == at } {
+        is_gauge_of(child, component.children[at], choices, changed)
+      } else {
+        is_gauge_of(child, component.children[at], choices, picks)
+      }
+    }
+
+    invariant is_stale or is_width_of(@width, component.kind, widths_of(@children))
+
+    spec widths = widths_of(@children)
+    before = @children[route.at].width
+    @children[route.at].set_pick(
+      component.children[route.at],
+      route.onward,
+      choice,
+      pick,
+      choices,
+      picks,
+    )
+    after = @children[route.at].width
+    if after < before { is_stale = true }
     if not is_stale {
-      @width = widened(component.kind, @width, before, child.width)
+      prove widths_of(@children) == widths.with_item_at(route.at, after)
+      proof widening_adds_up(component.kind, @width, widths, route.at, after)
+      @width = widened(component.kind, @width, before, after)
+    }
+  }
+
+  prove every at, child in @children {
+    is_gauge_of(child, component.children[at], choices, changed)
+  } by {
+    if not has_copy(component.children[at], choices.key_at(choice))
+        and is_gauge_of(child, component.children[at], choices, picks) {
+      is_untouched(child, component.children[at], choices, picks, choice, pick)
     }
   }
 
@@ -197,6 +228,22 @@ pub spec fn is_gauge_of(
 }
 
 spec fn widths_of(gauges: [Gauge]) -> [Int] { gauges.map(gauge => Int(gauge.width)) }
+
+// It isn't a choice, and a gauge stores this width for it when its children have those.
+spec fn is_width_of(width: Int, kind: Kind, widths: [Int]) -> Bool {
+  match kind {
+    :content(content) => widths.is_empty() and width == content.min_width
+    :row(gap) => width == min(side_by_side(widths, gap), Int.max_value())
+    :stack => width == largest(widths)
+    :choice(_, _) => false
+  }
+}
+
+proof fn widening_adds_up(kind: Kind, width: Width, widths: [Int], at: Size, after: Width) {
+  require is_width_of(width, kind, widths), at < widths.size, 0 <= widths[at] <= after
+  require every own in widths { own >= 0 }
+  claim is_width_of(widened(kind, width, widths[at], after), kind, widths.with_item_at(at, after))
+}
 
 // A choice makes no difference to a component that has no copy of it.
 proof fn is_untouched(

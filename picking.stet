@@ -99,6 +99,15 @@ pub spec fn describes(choice: Choice, part: Component, order: [Text]) -> Bool {
   is_planned_as(part, order, choice.stairs) and are_plain_widths_of(choice.plain_widths, part)
 }
 
+// That much of it holds whatever the order.
+pub spec fn have_plain_widths(choices: Choices, component: Component) -> Bool {
+  every part: Component {
+    if contains(component, part) and part.kind is :choice(name, _) {
+      choices.has(name) and are_plain_widths_of(choices[name].plain_widths, part)
+    }
+  }
+}
+
 // It isn't a choice, and has none inside it.
 pub spec fn is_plain(component: Component) -> Bool {
   component.kind is not :choice(_, _) and every child in component.children { is_plain(child) }
@@ -150,6 +159,56 @@ pub proof fn ordinary_width(
   }
 
   if component.kind is :choice(name, _) { all_copies_agree(order, stage) }
+}
+
+// The alternative at `pick` is the one at `other`, or else both are plain and it's no wider.
+pub spec fn is_no_wider(choice: Choice, pick: Size, other: Size) -> Bool {
+  if pick == other { return true }
+  if pick >= choice.plain_widths.size or other >= choice.plain_widths.size { return false }
+  choice.plain_widths[pick] is some(width)
+    and choice.plain_widths[other] is some(most)
+    and width <= most
+}
+
+// If no choice gets wider, the layout doesn't.
+pub proof fn narrower_picks_fit(
+  component: Component,
+  choices: Choices,
+  picks: [Size],
+  other: [Size],
+) {
+  require have_plain_widths(choices, component), picks.size == other.size == choices.size
+  require every number, pick in picks { is_no_wider(choices.value_at(number), pick, other[number]) }
+  claim width_with(component, choices, picks) <= width_with(component, choices, other)
+
+  prove every child in component.children {
+    width_with(child, choices, picks) <= width_with(child, choices, other)
+  } by {
+    narrower_picks_fit(child, choices, picks, other)
+  }
+
+  prove every child in component.children {
+    if is_plain(child) {
+      width_with(child, choices, picks) == richest_width(child)
+        and width_with(child, choices, other) == richest_width(child)
+    }
+  } by {
+    plain_width(child, choices, picks)
+    plain_width(child, choices, other)
+  }
+
+  prove contains(component, component)
+}
+
+proof fn plain_width(component: Component, choices: Choices, picks: [Size]) {
+  require is_plain(component)
+  claim width_with(component, choices, picks) == richest_width(component)
+
+  prove every child in component.children {
+    width_with(child, choices, picks) == richest_width(child)
+  } by {
+    plain_width(child, choices, picks)
+  }
 }
 
 // `least_width` is as narrow as any picks get.

@@ -10,8 +10,9 @@ import ./drawing {
 import ./gauge { Gauge, is_gauge_of }
 import ./meaning { is_plan_of }
 import ./picking {
-  are_choices_of, are_picks_for, is_no_poorer, needs_every_change, no_picks_are_narrower,
-  ordinary_width, picks_at_stage, richer_picks_exist, shows_with, width_with,
+  are_choices_of, are_picks_for, have_plain_widths, is_no_poorer, needs_every_change,
+  narrower_picks_fit, no_picks_are_narrower, ordinary_width, picks_at_stage, richer_picks_exist,
+  shows_with, width_with,
 }
 import ./plan { Plan }
 import ./routes { Route, reach_every_copy, routes_to }
@@ -50,7 +51,7 @@ pub fn Sparing.new(layout: Component, order: [Text], plan: Plan) -> Sparing {
 
   choices = choices_of(plan, layout, proof_only(order))
   concessions = concessions_of(order, choices)
-  routes = List.filled_by(choices.size, number => routes_to(layout, choices.key_at(number)))
+  routes = choices.keys().map(name => routes_to(layout, name))
   proof ordinary_width(plan, layout, order, choices, 0)
   var arrangements: List<Picks> = [ordinary_picks(choices, 0)]
   var stairs = Staircase.new(plan.width_at(0))
@@ -127,11 +128,13 @@ fn take_back(
   top: Width,
   edit picks: Picks,
 ) -> Width {
+  proved require have_plain_widths(choices, layout)
   proved require are_picks_for(layout, choices, picks) and is_no_poorer(above, picks)
   proved require width_with(layout, choices, picks) <= top < Int.max_value()
   proved require routes.size == choices.size == picks.size
     and every number, own in routes { reach_every_copy(own, layout, choices.key_at(number)) }
 
+  proved require every number, pick in picks { pick < choices.value_at(number).plain_widths.size }
   proved require every concession in concessions { concession.choice < picks.size }
   proved require every number, pick in picks {
     every position in 0..pick { gives_up(concessions, number, position) }
@@ -179,6 +182,7 @@ fn take_back(
         prove picks == tried
         has_changed = true
       } else {
+        proof narrower_picks_fit(layout, choices, tried, picks.with_item_at(choice, given_up))
         gauge.set_pick(
           layout,
           routes[choice],
