@@ -139,6 +139,7 @@ For a sparing table:
 - At each breakpoint, every change is needed. If any one choice that changed were put back to what it had in the range above, or to an alternative in between, the layout wouldn't fit the new range's top width.
 - No choice, on screen or off, has a poorer alternative than the ordinary table picks at that width. So nothing is given up before its turn, or further down the order than the width demands.
 - It has the ordinary table's first range, and overflows at just the same widths.
+- If no choice is inside another, each range below the first, unless it overflows, shows the arrangement that your order prefers, among all that fit its top width and have no choice richer than in the range above.
 
 For `range_to_show`, on either kind and with any margin:
 - It takes this table's overflowing range for the one just above it. It then keeps your range if that's one of this table's, and the width is in it or at most the margin above it. Otherwise it gives the range that the width is in.
@@ -156,7 +157,7 @@ Making and reading either kind always end, and don't panic unless memory or the 
 - They take your widths as given, and measure rows and stacks as the table of calls above says. They can't tell whether your renderer does the same.
 - The rule for `responsible_at` is about one arrangement. After a piece of content changes, a new table may choose other arrangements.
 - The rules on what's given up are about the range that a width is in. `range_to_show` can keep a concession for up to the margin longer.
-- Several arrangements can meet the rules for a sparing table. It's only tested that your order decides among them, as "Ordinary or sparing" describes.
+- Where one choice is inside another, several arrangements can meet the rules for a sparing table. It's only tested that it shows the one that the steps in NOTES.md give.
 - These are only tested too: the order of the entries in `alternatives_at` and `unused`, and the wording of a `Problem`. The times and sizes above were measured by hand.
 - That a width isn't negative is checked at run time, where you pass it.
 

@@ -15,9 +15,13 @@ import ./picking {
   shows_with, width_with,
 }
 import ./plan { Plan }
+import ./preference {
+  a_failed_try_keeps_course, is_on_course, no_try_keeps_course, ordinary_picks_are_on_course,
+  taking_back_keeps_course,
+}
 import ./routes { Route, reach_every_copy, routes_to }
 import ./staircase { Stage, Staircase, Step, Width }
-import ./validity { has_choice, has_clear_names }
+import ./validity { has_choice, has_clear_names, is_valid }
 
 // The arrangements of a sparing table, widest first.
 pub type Sparing {
@@ -27,6 +31,7 @@ pub type Sparing {
 
   // Has a step for each arrangement, whose stage is that arrangement's position.
   pub readonly stairs: Staircase,
+  pub readonly concessions: ProofOnly<List<Concession>>,
 }
   claim has_clear_names(@layout)
   claim are_steps_of(@stairs, @layout, @choices, @arrangements)
@@ -40,13 +45,14 @@ pub type Sparing {
       @stairs.steps[at - 1].width - 1,
     )
   }
+  claim keeps_course(@layout, @choices, @concessions, @arrangements, @stairs)
 
 // An entry of the order. It gives up the alternative at position `given_up` of a numbered choice.
-data Concession { choice: Size, given_up: Size }
+pub data Concession { choice: Size, given_up: Size }
 
 pub fn Sparing.new(layout: Component, order: [Text], plan: Plan) -> Sparing {
   proved require is_plan_of(plan, layout, order) and plan.stairs.last().stage <= order.size
-  proved require has_clear_names(layout) and every name in order { has_choice(layout, name) }
+  proved require is_valid(layout, order)
   claim is_sparing_of(result, plan, layout, order)
 
   choices = choices_of(plan, layout, proof_only(order))
@@ -61,6 +67,7 @@ pub fn Sparing.new(layout: Component, order: [Text], plan: Plan) -> Sparing {
     invariant stairs.last().width >= plan.stairs.last().width
     invariant are_steps_of(stairs, layout, choices, arrangements)
     invariant only_get_poorer(arrangements)
+    invariant keeps_course(layout, choices, concessions, arrangements, stairs)
     invariant keeps_up_with(plan, choices, stairs, arrangements)
     invariant every at in 1..arrangements.size {
       needs_every_change(
@@ -83,18 +90,19 @@ pub fn Sparing.new(layout: Component, order: [Text], plan: Plan) -> Sparing {
     proof ordinary_gets_poorer(choices, stage_above, stage)
     proof turns_have_come(layout, order, choices, stage)
     prove is_no_poorer(above, picks)
+    proof ordinary_picks_are_on_course(layout, order, choices, concessions, above, top, stage)
     width = take_back(layout, choices, routes, concessions, above, top, edit picks)
     proof no_picks_are_narrower(layout, choices, picks)
     stairs.descend(Step { stage: arrangements.size, width })
     arrangements.push(picks)
   }
 
-  Sparing { layout, choices, arrangements, stairs }
+  Sparing { layout, choices, arrangements, stairs, concessions: proof_only(concessions) }
 }
 
 fn concessions_of(order: [Text], choices: Choices) -> List<Concession> {
   proved require every name in order { choices.has(name) }
-  claim every concession in result { concession.choice < choices.size }
+  claim are_concessions_of(result, order, choices)
   claim every number, entry in choices.entry_list() {
     every position in 0..order.count(turn => turn == entry.key) {
       gives_up(result, number, position)
@@ -103,7 +111,7 @@ fn concessions_of(order: [Text], choices: Choices) -> List<Concession> {
 
   var concessions = List<Concession>()
   for at, name in order {
-    invariant every concession in concessions { concession.choice < choices.size }
+    invariant are_concessions_of(concessions, order[..at], choices)
     invariant every number, entry in choices.entry_list() {
       every position in 0..order[..at].count(turn => turn == entry.key) {
         gives_up(concessions, number, position)
@@ -140,6 +148,8 @@ fn take_back(
     every position in 0..pick { gives_up(concessions, number, position) }
   }
 
+  proved require is_on_course(layout, choices, concessions, above, picks, top, concessions.size)
+  claim is_on_course(layout, choices, concessions, above, picks, top, 0)
   claim is_no_poorer(above, picks) and is_no_poorer(picks, old picks)
   claim are_picks_for(layout, choices, picks)
   claim result == width_with(layout, choices, picks) <= top
@@ -153,6 +163,8 @@ fn take_back(
     decreases picks.sum() + if has_changed { 1 } else { 0 }
     invariant is_no_poorer(above, picks) and is_no_poorer(picks, old picks)
     invariant is_gauge_of(gauge, layout, choices, picks) and gauge.width <= top
+    invariant is_on_course(layout, choices, concessions, above, picks, top, concessions.size)
+    invariant has_changed or is_on_course(layout, choices, concessions, above, picks, top, 0)
     invariant has_changed or every concession in concessions {
       has_to_stay(concession, layout, choices, above, picks, top)
     }
@@ -162,13 +174,17 @@ fn take_back(
     for at, concession in reverse concessions {
       invariant is_no_poorer(above, picks) and is_no_poorer(picks, old picks)
       invariant is_gauge_of(gauge, layout, choices, picks) and gauge.width <= top
+      invariant is_on_course(layout, choices, concessions, above, picks, top, at)
       invariant if has_changed { picks.sum() < before.sum() } else { picks == before }
       invariant has_changed or every done in at..concessions.size {
         has_to_stay(concessions[done], layout, choices, above, before, top)
       }
 
       Concession { choice, given_up } = concession
-      if not (above[choice] <= given_up < picks[choice]) { continue }
+      if not (above[choice] <= given_up < picks[choice]) {
+        proof no_try_keeps_course(layout, choices, concessions, above, picks, top, at)
+        continue
+      }
 
       // A richer alternative that's narrower leaves more room for what comes earlier in the order.
       pick = choices.value_at(choice).stand_in(above[choice], given_up)
@@ -178,10 +194,12 @@ fn take_back(
       prove tried.with_item_at(choice, picks[choice]) == picks
       gauge.set_pick(layout, routes[choice], choice, pick, proof_only(choices), proof_only(picks))
       if gauge.width <= top {
+        proof taking_back_keeps_course(layout, choices, concessions, above, picks, top, at, pick)
         picks[choice] = pick
         prove picks == tried
         has_changed = true
       } else {
+        proof a_failed_try_keeps_course(layout, choices, concessions, above, picks, top, at, pick)
         proof narrower_picks_fit(layout, choices, tried, picks.with_item_at(choice, given_up))
         gauge.set_pick(
           layout,
@@ -262,6 +280,29 @@ pub spec fn are_steps_of(
   }
 }
 
+// Each concession names the choice that its entry of the order does, and the alternative whose turn
+// that is.
+pub spec fn are_concessions_of(concessions: [Concession], order: [Text], choices: Choices) -> Bool {
+  concessions.size == order.size and every at, concession in concessions {
+    choices.position(order[at]) == concession.choice
+      and concession.given_up == order[..at].count(turn => turn == order[at])
+  }
+}
+
+// If no choice is inside another, each arrangement makes only concessions that are forced.
+pub spec fn keeps_course(
+  layout: Component,
+  choices: Choices,
+  concessions: [Concession],
+  arrangements: [Picks],
+  stairs: Staircase,
+) -> Bool {
+  stairs.steps.size == arrangements.size and every at in 1..arrangements.size {
+    top = stairs.steps[at - 1].width - 1
+    is_on_course(layout, choices, concessions, arrangements[at - 1], arrangements[at], top, 0)
+  }
+}
+
 pub spec fn only_get_poorer(arrangements: [Picks]) -> Bool {
   every later in 0..arrangements.size {
     every earlier in 0..later { is_no_poorer(arrangements[earlier], arrangements[later]) }
@@ -272,6 +313,8 @@ pub spec fn only_get_poorer(arrangements: [Picks]) -> Bool {
 pub spec fn is_sparing_of(own: Sparing, plan: Plan, layout: Component, order: [Text]) -> Bool {
   own.layout == layout
     and are_choices_of(own.choices, layout, order)
+    and (every name, _ in own.choices { has_choice(layout, name) })
+    and are_concessions_of(own.concessions, order, own.choices)
     and own.stairs.steps[0].width == plan.width_at(0)
     and own.stairs.last().width == plan.stairs.last().width
     and keeps_up_with(plan, own.choices, own.stairs, own.arrangements)

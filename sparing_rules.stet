@@ -11,6 +11,8 @@ import ./picking {
   shows_with,
 }
 import ./plan { Plan }
+import ./preference { is_on_course, no_rival_is_preferred }
+import ./ranking { all_are_shown, is_flat, prefers }
 import ./reading { all_copies_agree, copies_agree, shown_by_a_part, shows }
 import ./sparing { ordinary_gets_poorer, top_stage }
 import ./validity { contains }
@@ -142,4 +144,49 @@ pub proof fn sparing_picks_nothing_poorer(
   ordinary_gets_poorer(own.choices, at_top, stage)
   planned_in_turn(choice, ordinary.order, own.choices[name].stairs, stage)
   all_copies_agree(ordinary.order, stage)
+}
+
+// Where no choice is inside another, a range below the first shows what my order prefers. It
+// prefers no `rival` that fits the range's top width and has no choice richer than the range above.
+pub proof fn the_order_gets_its_way(
+  table: Table,
+  top: Width,
+  shown: Arrangement,
+  wider: Arrangement,
+  rival: Arrangement,
+) {
+  require table.spared is not none, is_flat(table.layout), top < Int.max_value()
+  require table.range_at(top).max_width == top, not table.range_at(top).overflows
+  require shown == table.alternatives_at(top), wider == table.alternatives_at(top + 1)
+  require width_of(table.layout, rival) <= top
+  require every choice: Component {
+    if contains(table.layout, choice) and choice.kind is :choice(_, _) {
+      pick_in(rival, choice) is some(pick) and pick >= (pick_in(wider, choice) else 0)
+    }
+  }
+
+  claim not prefers(table.layout, table.order, rival, shown)
+
+  own = table.spared else return
+  stage = table.stage_for(top)
+  prove stage == table.stage_for(top + 1) + 1 and own.stairs.steps[stage - 1].width == top + 1
+  (above, picks) = (own.arrangements[stage - 1], own.arrangements[stage])
+  prove is_on_course(table.layout, own.choices, own.concessions, above, picks, top, 0)
+  shows_all_its_picks(table, top, shown)
+  shows_all_its_picks(table, top + 1, wider)
+  no_rival_is_preferred(
+    table.layout, table.order, own.choices, own.concessions, above, picks, top, shown, rival,
+  )
+}
+
+proof fn shows_all_its_picks(table: Table, width: Width, shown: Arrangement) {
+  require table.spared is not none, is_flat(table.layout), shown == table.alternatives_at(width)
+  claim every choice: Component {
+    if contains(table.layout, choice) and choice.kind is :choice(_, _) {
+      pick_in(shown, choice) == sparing_pick(table, choice, width)
+    }
+  } by {
+    all_are_shown(table.alternatives_at(width), table.layout, choice)
+    shows_its_picks(table, choice, width)
+  }
 }
