@@ -99,9 +99,6 @@ pub fn Choice.stand_in(self, richest: Size, given_up: Size) -> Size {
   var best = given_up
   for at in reverse richest..given_up {
     invariant richest <= best <= given_up and @plain_widths[best] == narrowest
-    invariant every done in at..=given_up {
-      if @plain_widths[done] is some(width) { narrowest <= width }
-    }
 
     if @plain_widths[at] is some(width) and width <= narrowest { (best, narrowest) = (at, width) }
   }

@@ -66,7 +66,6 @@ pub fn Gauge.set_pick(
   var is_stale = component.kind is :choice(_, _)
   proof widths_add_up(component, @children, choices, picks)
   for done, route in routes {
-    invariant @children.size == component.children.size
     invariant every at, child in @children {
       if any taken in routes[..done] { taken.at == at } {
         is_gauge_of(child, component.children[at], choices, changed)
@@ -90,7 +89,6 @@ pub fn Gauge.set_pick(
     after = @children[route.at].width
     if after < before { is_stale = true }
     if not is_stale {
-      prove widths_of(@children) == widths.with_item_at(route.at, after)
       proof widening_adds_up(component.kind, @width, widths, route.at, after)
       @width = widened(component.kind, @width, before, after)
     }

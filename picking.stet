@@ -194,10 +194,7 @@ pub proof fn narrower_picks_fit(
     }
   } by {
     plain_width(child, choices, picks)
-    plain_width(child, choices, other)
   }
-
-  prove contains(component, component)
 }
 
 proof fn plain_width(component: Component, choices: Choices, picks: [Size]) {

@@ -5,9 +5,7 @@ import ./arrangement { Arrangement, pick_in, width_of }
 import ./choices { Choice, Choices, Picks }
 import ./component { Component }
 import ./drawing { draws_all_the_picks }
-import ./meaning {
-  is_best_pick, is_dead_end, is_plan_of, richest_width, shown_width, smallest, widths_at,
-}
+import ./meaning { is_best_pick, is_plan_of, richest_width, shown_width, widths_at }
 import ./picking {
   are_choices_of, have_plain_widths, is_no_wider, is_plain, narrower_picks_fit, pick_for,
   picks_at_stage, width_with,
@@ -147,16 +145,10 @@ pub proof fn taking_back_keeps_course(
   spec tried = picks.with_item_at(concessions[at].choice, pick)
   claim is_on_course(layout, choices, concessions, above, tried, top, at)
 
-  if not are_all_plain(choices) { return }
+  // Richer picks have fewer rivals, so what was forced still is.
   prove every own in 0..concessions.size {
     if is_forced(layout, choices, concessions, above, picks, top, own) {
       is_forced(layout, choices, concessions, above, tried, top, own)
-    }
-  }
-
-  prove every own in 0..at {
-    if are_narrowest(choices, concessions, above, picks, own) {
-      are_narrowest(choices, concessions, above, tried, own)
     }
   }
 }
@@ -193,28 +185,6 @@ pub proof fn a_failed_try_keeps_course(
   } by {
     narrower_picks_fit(layout, choices, tried, rival)
   }
-
-  prove is_forced(layout, choices, concessions, above, picks, top, at)
-}
-
-// The concession isn't made, or else the range above made it too, and so does every rival.
-pub proof fn no_try_keeps_course(
-  layout: Component,
-  choices: Choices,
-  concessions: [Concession],
-  above: Picks,
-  picks: Picks,
-  top: Int,
-  at: Size,
-) {
-  require at < concessions.size, above.size == picks.size
-  require makes(above, concessions[at]) or not makes(picks, concessions[at])
-  require is_on_course(layout, choices, concessions, above, picks, top, at + 1)
-  claim is_on_course(layout, choices, concessions, above, picks, top, at)
-
-  prove if makes(above, concessions[at]) {
-    is_forced(layout, choices, concessions, above, picks, top, at)
-  }
 }
 
 pub proof fn ordinary_picks_are_on_course(
@@ -243,8 +213,6 @@ pub proof fn ordinary_picks_are_on_course(
   } by {
     name = order[at]
     prove is_narrowest_in_turn(choices[name], name, order, stage)
-    prove picks[concession.choice] == choices[name].stairs.at(stage).pick
-    turns_only_grow(order, name, stage, at)
   }
 
   prove every at in 0..stage {
@@ -257,13 +225,9 @@ pub proof fn ordinary_picks_are_on_course(
     }
   } by {
     name = entry.key
-    prove is_narrowest_in_turn(entry.value, name, order, stage)
     turns = order[..stage].count(turn => turn == name)
     if pick > turns { next_turn_exists(order, choices, concessions, stage, name) }
-    prove pick <= turns
   }
-
-  prove every at in 0..stage { are_narrowest(choices, concessions, above, picks, at) }
 }
 
 // The ordinary pick is the narrowest of the alternatives whose turn has come, and each gets a turn.
@@ -301,9 +265,7 @@ proof fn next_turn_exists(
     later >= stage and choices.position(name) == concession.choice and concession.given_up == turns
   }
 
-  if order[stage] == name {
-    prove concessions[stage].given_up == turns
-  } else {
+  if order[stage] != name {
     next_turn_exists(order, choices, concessions, stage + 1, name)
   }
 }
@@ -320,8 +282,6 @@ proof fn ordinary_pick_is_narrowest(
   claim is_narrowest_in_turn(choices[name], name, order, stage)
 
   choice = choices[name]
-  number = choices.position(name) else return
-  prove choices.value_at(number) == choice
   prove every part: Component {
     every own: Plan {
       if contains(layout, part)
@@ -367,17 +327,13 @@ proof fn planned_pick_is_narrowest(
     widths[at] == richest_width(child) and least[at] == richest_width(child)
   } by {
     plain_never_narrows(plan.children[at], child, order, stage)
-    plain_never_narrows(plan.children[at], child, order, order.size)
   }
 
   before = plan.stairs.at(stage - 1).pick
   prove is_best_pick(pick, before, turns, widths, least)
-  prove every at in 0..before { widths[before] <= widths[at] }
-  prove every at in 0..=turns { is_dead_end(at, least) or widths[pick] <= widths[at] }
 
-  // A dead end comes after the narrowest alternative of all, and the pick is no wider than that.
-  narrowest = least.find(smallest(least)) else return
-  prove not is_dead_end(narrowest, least)
+  // A dead end comes after the narrowest alternative of all, so the pick is no wider than it
+  // either.
   prove every at in 0..=turns { widths[pick] <= widths[at] }
 }
 
@@ -441,7 +397,6 @@ pub proof fn no_rival_is_preferred(
     prove has_choice(layout, entry.key)
   }
 
-  prove are_all_plain(choices)
   prove every at, concession in concessions {
     concedes(shown, layout, order, at) == makes(picks, concession)
       and concedes(rival, layout, order, at) == makes(others, concession)
@@ -451,8 +406,6 @@ pub proof fn no_rival_is_preferred(
     if makes(picks, concessions[at]) {
       not is_rival(choices, concessions, above, picks, at, others)
     }
-  } by {
-    prove is_forced(layout, choices, concessions, above, picks, top, at)
   }
 }
 

@@ -62,7 +62,6 @@ pub proof fn finds_the_position(
   claim position_in(shown, component, name)
     == if has_choice(component, name) { position } else { 0 }
 
-  prove contains(component, component)
   prove every child in component.children {
     position_in(shown, child, name) == if has_choice(child, name) { position } else { 0 }
   } by {
@@ -78,7 +77,6 @@ pub proof fn all_are_shown(shown: Arrangement, component: Component, choice: Com
 
   if component == choice { return }
   at = component.children.find_where(child => contains(child, choice)) else return
-  prove contains(component, component)
   plain_has_no_choice(component.children[at], choice)
   all_are_shown(shown, component.children[at], choice)
 }

@@ -16,8 +16,7 @@ import ./picking {
 }
 import ./plan { Plan }
 import ./preference {
-  a_failed_try_keeps_course, is_on_course, no_try_keeps_course, ordinary_picks_are_on_course,
-  taking_back_keeps_course,
+  a_failed_try_keeps_course, is_on_course, ordinary_picks_are_on_course, taking_back_keeps_course,
 }
 import ./routes { Route, reach_every_copy, routes_to }
 import ./staircase { Stage, Staircase, Step, Width }
@@ -31,6 +30,8 @@ pub type Sparing {
 
   // Has a step for each arrangement, whose stage is that arrangement's position.
   pub readonly stairs: Staircase,
+
+  // The order's entries, for the claims alone.
   pub readonly concessions: ProofOnly<List<Concession>>,
 }
   claim has_clear_names(@layout)
@@ -111,7 +112,6 @@ fn concessions_of(order: [Text], choices: Choices) -> List<Concession> {
 
   var concessions = List<Concession>()
   for at, name in order {
-    invariant are_concessions_of(concessions, order[..at], choices)
     invariant every number, entry in choices.entry_list() {
       every position in 0..order[..at].count(turn => turn == entry.key) {
         gives_up(concessions, number, position)
@@ -164,10 +164,6 @@ fn take_back(
     invariant is_no_poorer(above, picks) and is_no_poorer(picks, old picks)
     invariant is_gauge_of(gauge, layout, choices, picks) and gauge.width <= top
     invariant is_on_course(layout, choices, concessions, above, picks, top, concessions.size)
-    invariant has_changed or is_on_course(layout, choices, concessions, above, picks, top, 0)
-    invariant has_changed or every concession in concessions {
-      has_to_stay(concession, layout, choices, above, picks, top)
-    }
 
     has_changed = false
     spec before = picks
@@ -181,22 +177,18 @@ fn take_back(
       }
 
       Concession { choice, given_up } = concession
-      if not (above[choice] <= given_up < picks[choice]) {
-        proof no_try_keeps_course(layout, choices, concessions, above, picks, top, at)
-        continue
-      }
+      if not (above[choice] <= given_up < picks[choice]) { continue }
 
       // A richer alternative that's narrower leaves more room for what comes earlier in the order.
       pick = choices.value_at(choice).stand_in(above[choice], given_up)
       spec tried = picks.with_item_at(choice, pick)
-      proof richer_picks_exist(layout, choices, picks, old picks)
       proof richer_picks_exist(layout, choices, tried, old picks)
       prove tried.with_item_at(choice, picks[choice]) == picks
       gauge.set_pick(layout, routes[choice], choice, pick, proof_only(choices), proof_only(picks))
       if gauge.width <= top {
+        // The choice is left as narrow as it can be without this concession.
         proof taking_back_keeps_course(layout, choices, concessions, above, picks, top, at, pick)
         picks[choice] = pick
-        prove picks == tried
         has_changed = true
       } else {
         proof a_failed_try_keeps_course(layout, choices, concessions, above, picks, top, at, pick)
@@ -213,7 +205,6 @@ fn take_back(
     }
   }
 
-  proof richer_picks_exist(layout, choices, picks, old picks)
   gauge.width
 }
 
