@@ -61,8 +61,8 @@ pub fn Gauge.set_pick(
 
   if @number == choice { @pick = pick }
 
-  // Taking a concession back nearly always widens a child. A row or a stack can follow that without
-  // going over its other children, of which a long page has thousands.
+  // A row or a stack can nearly always follow a child without going over its other children, of
+  // which a long page has thousands.
   var is_stale = component.kind is :choice(_, _)
   proof widths_add_up(component, @children, choices, picks)
   for done, route in routes {
@@ -87,10 +87,13 @@ pub fn Gauge.set_pick(
       picks,
     )
     after = @children[route.at].width
-    if after < before { is_stale = true }
-    if not is_stale {
-      proof widening_adds_up(component.kind, @width, widths, route.at, after)
-      @width = widened(component.kind, @width, before, after)
+    if is_stale { continue }
+
+    proof resizing_adds_up(component.kind, @width, widths, route.at, after)
+    if resized(component.kind, @width, before, after) is some(width) {
+      @width = width
+    } else {
+      is_stale = true
     }
   }
 
@@ -107,16 +110,22 @@ pub fn Gauge.set_pick(
   if is_stale { @width = width_from(component.kind, @children, @pick) }
 }
 
-// Returns the new width of a row or a stack, when one of its children grows from `before` to
-// `after`.
-fn widened(kind: Kind, width: Width, before: Width, after: Width) -> Width {
-  proved require before <= after
+// Returns the new width of a row or a stack, when one of its children goes from `before` to
+// `after`. Returns none if it takes the other children to tell.
+fn resized(kind: Kind, width: Width, before: Width, after: Width) -> Width? {
+  if kind is :row(gap) {
+    if after < before and width == Int.max_value() { return none }
 
-  :row(gap) = kind else return max(width, after)
+    total = with_gap(width, gap) - with_gap(before, gap) + with_gap(after, gap)
+    return Int((total - gap).clamp(0, Int.max_value()))
+  }
 
-  // A child that had no width needs a gap now, unless it's alone.
-  new_gap = if before == 0 and after > 0 and width > 0 { gap } else { 0 }
-  Int(min(i128(width) + (after - before) + new_gap, Int.max_value()))
+  if after < before and before == width { none } else { max(width, after) }
+}
+
+// A child with no width isn't there, so it gets no gap.
+fn with_gap(width: Width, gap: Width) -> i128 {
+  if width > 0 { i128(width) + gap } else { 0 }
 }
 
 fn width_from(kind: Kind, children: [Gauge], pick: Size) -> Width {
@@ -130,7 +139,6 @@ fn width_from(kind: Kind, children: [Gauge], pick: Size) -> Width {
   }
 }
 
-// A child with no width isn't there, so it gets no gap.
 fn row_width(children: [Gauge], gap: Width) -> Width {
   claim result == min(side_by_side(widths_of(children), gap), Int.max_value())
 
@@ -139,7 +147,7 @@ fn row_width(children: [Gauge], gap: Width) -> Width {
     invariant total
       == widths_of(children)[..at].sum(width => if width > 0 { width + gap } else { 0 })
 
-    if child.width > 0 { total += i128(child.width) + gap }
+    total += with_gap(child.width, gap)
   }
 
   Int((total - gap).clamp(0, Int.max_value()))
@@ -237,10 +245,12 @@ spec fn is_width_of(width: Int, kind: Kind, widths: [Int]) -> Bool {
   }
 }
 
-proof fn widening_adds_up(kind: Kind, width: Width, widths: [Int], at: Size, after: Width) {
-  require is_width_of(width, kind, widths), at < widths.size, 0 <= widths[at] <= after
+proof fn resizing_adds_up(kind: Kind, width: Width, widths: [Int], at: Size, after: Width) {
+  require is_width_of(width, kind, widths), at < widths.size, 0 <= widths[at] <= Int.max_value()
   require every own in widths { own >= 0 }
-  claim is_width_of(widened(kind, width, widths[at], after), kind, widths.with_item_at(at, after))
+  claim if resized(kind, width, widths[at], after) is some(own) {
+    is_width_of(own, kind, widths.with_item_at(at, after))
+  }
 }
 
 // A choice makes no difference to a component that has no copy of it.

@@ -83,7 +83,11 @@ fn page(outline: Outline, plain: Pieces, shared: Badge) -> Component {
     if plain is :between_rows { parts.append(pieces(10)) }
   }
 
-  // The body is the widest part and the last in the order, so there's the most to take back.
+  above_a_body(outline, parts)
+}
+
+// The body is the widest part and the last in the order, so there's the most to take back.
+fn above_a_body(outline: Outline, parts: List<Component>) -> Component {
   whole = match outline {
     :stack => stack(parts)
     :row => row(parts, gap: 1)
@@ -108,8 +112,36 @@ fn every_kind_of_page() {
   }
 }
 
+// Half of the sections get narrower as their concessions are taken back. Each alternative holds a
+// choice, so it's tried as it is.
+fn pages_with_longer_short_labels() {
+  badge = forms("badge", [2, 1])
+  parts = List
+    .filled_by(298, number => {
+      widths: [Width; 4] = if number < 150 {
+        [1200 + number, 900 + number, 600 + number, 300 + number]
+      } else {
+        [10, 20, 30, 5]
+      }
+
+      alternatives =
+        widths.map(width => alternative("{width}", row([content("text", width), badge])))
+      [choice("s{number}", alternatives)] + pieces(1)
+    })
+    .flat_map(part => part)
+
+  for outline in Outline.all {
+    _ = make_in_time(
+      "a {outline} with longer labels",
+      above_a_body(outline, parts),
+      turns(298) + ["badge", "body"],
+    )
+  }
+}
+
 fn main() {
   long_article()
   list_with_a_badge()
   every_kind_of_page()
+  pages_with_longer_short_labels()
 }
