@@ -36,4 +36,4 @@ These hold for both kinds of table, ordinary and sparing, unless they name one. 
 - A row is too wide if it doesn't fit in an Int with every choice on its first alternative, even if no width would show that row. If taking an alternative back would put a row that wide on screen, it just doesn't fit, and nothing is refused.
 - If a layout has several problems, one is reported.
 - `range_to_show` counts a range as this table's only if it equals one of this table's in all four fields, whichever table it came from. That goes for the overflowing range too.
-- A sparing table for a row or a stack of 300 choices, with up to four alternatives each, takes under two seconds to make. The slower extremes in README.md are accepted.
+- The slower extremes that README.md lists for a sparing table are accepted.

@@ -96,22 +96,26 @@ If you pass this table's overflowing range, it answers as if you had passed the 
 ## What it costs
 Making an ordinary table, and `unused`, take time in proportion to the number of components times the length of the order. For a row of 3,000 choices, each takes under half a second. For 30,000, making it takes 6 to 15 s, and `unused` about 45 s. `range_at` is a binary search, `range_to_show` is three, and the other lookups walk what's on screen.
 
-A sparing table makes the ordinary one first. Then, for each of its ranges, it measures the layout once and tries each concession that it could take back, in one round or more. A try measures again the rows and stacks around that choice. So for one big stack, the time can grow with the cube of the number of choices, and with the square of the number of alternatives that each has. In a native build:
+A sparing table for a row or a stack of 300 choices, with up to four alternatives each, takes under two seconds to make. That covers up to 20 pieces of plain content for each choice, and a choice with a copy in every row. It's for a native build, as are all the times here. Other builds, such as JavaScript, can be slower.
+
+It makes the ordinary table first. Then, for each of its ranges, it measures the layout once and tries each concession that it could take back, in one round or more. A try goes straight to that choice's copies, and adjusts the rows and stacks around them. So the time can grow with the square of the length of the order, times the depth of the nesting.
 
 | Layout | Alternatives for each choice | Ordinary | Sparing |
 |-|-|-|-|
-| A row of 300 choices | 2 | 0.004 s | 0.02 s |
-| A stack of 300 | 2 | 0.003 s | 0.04 s |
-| A stack of 300 | 4 | 0.02 s | 0.4 s |
-| A stack of 300 | 10 | 0.1 s | 4 s |
-| 300 stacks, each inside the next | 2 | 0.004 s | 0.2 s |
-| 300 stacks, each inside the next | 4 | 0.02 s | 1.4 s |
-| A stack of 1,000 | 2 | 0.06 s | 2 s |
-| A stack of 3,000 | 2 | 0.4 s | 37 s |
+| A row of 300 choices | 2 | 0.002 s | 0.01 s |
+| A stack of 300 | 2 | 0.002 s | 0.01 s |
+| A stack of 300 | 4 | 0.005 s | 0.04 s |
+| A stack of 300, with 20 paragraphs after each | 4 | 0.03 s | 0.2 s |
+| A stack of 300 rows, each with 20 pieces and a shared choice | 4 | 0.03 s | 0.2 s |
+| A stack of 300 | 10 | 0.02 s | 0.3 s |
+| 300 stacks, each inside the next | 2 | 0.002 s | 0.2 s |
+| 300 stacks, each inside the next | 4 | 0.006 s | 1.1 s |
+| A stack of 1,000 | 2 | 0.02 s | 0.1 s |
+| A stack of 3,000 | 2 | 0.1 s | 1.2 s |
 
-The stacks have the worst order, with the widest choice last. Copies of a choice inside other choices can add rounds: 300 choices took 5 s when 40 of them each held a copy of the next, and freed it one round at a time.
+The stacks have the worst order, with the widest choice last, and times vary twofold from day to day. Copies of a choice inside other choices can take longer than the two seconds. They can add rounds, if each frees the next, and a try that narrows a stack's widest child has to go over all the others.
 
-A sparing table also keeps a copy of the layout, and a number for each choice in each range, which is about 70 MB for 3,000 choices. Its `responsible_at` measures the whole layout, on screen or not, which takes about a millisecond for 300 choices.
+A sparing table also keeps a copy of the layout, and a number for each choice in each range, which is about 70 MB for 3,000 choices. While it's being made, it needs 32 bytes for each level that each choice is nested in, which was 280 MB for 3,000 choices in 6,000 levels. Its `responsible_at` measures the whole layout, on screen or not, which takes about a millisecond for 300 choices.
 
 Deep nesting can run out of memory or stack. In a native build:
 - Every copy of a component counts, so a choice between a row and a stack of the same parts doubles them. Ten such choices, each inside the last, are instant, and twenty took 1.8 GB.
@@ -163,4 +167,4 @@ Making and reading either kind always end, and don't panic unless memory or the 
 
 The main claims are in breakpoints.stet, proved.stet and sparing_rules.stet.
 
-The tests also check the rules for both kinds on thousands of random layouts, against slow models and against every combination of alternatives. They check the refusals on random layouts that are often malformed, and run layouts of 3,000 choices through a built program. Another checks that sparing tables for rows and stacks of 300 choices, with up to four alternatives each, take under two seconds. No choice is used twice in that test, and a stack whose rows all share one has taken over 4 s.
+The tests also check the rules for both kinds on thousands of random layouts, against slow models and against every combination of alternatives. They check the refusals on random layouts that are often malformed, and run layouts of 3,000 choices through a built program. Two more check that sparing tables for rows and stacks of 300 choices take under two seconds, with and without plain content and a shared choice.
