@@ -198,7 +198,7 @@ pub proof fn ordinary_picks_are_on_course(
 ) {
   require is_valid(layout, order), are_choices_of(choices, layout, order), stage <= order.size
   require every name, _ in choices { has_choice(layout, name) }
-  require are_concessions_of(concessions, order, choices)
+  require are_concessions_of(concessions, order, choices), order.size <= Size.max_items()
 
   spec picks = picks_at_stage(choices, stage)
   claim is_on_course(layout, choices, concessions, above, picks, top, concessions.size)
@@ -254,7 +254,7 @@ proof fn next_turn_exists(
   stage: Stage,
   name: Text,
 ) {
-  require are_concessions_of(concessions, order, choices), stage <= order.size
+  require are_concessions_of(concessions, order, choices), stage <= order.size <= Size.max_items()
 
   spec turns = order[..stage].count(turn => turn == name)
 
