@@ -1,10 +1,5 @@
-fn fits(min_width: Width, max_width: Width?) -> Range {
-  Range { min_width, max_width, needed_width: min_width, overflows: false }
-}
-
-fn overflows_below(needed_width: Width) -> Range {
-  Range { min_width: 0, max_width: needed_width - 1, needed_width, overflows: true }
-}
+import ./tests/helpers { fits, overflows_below }
+import ./tests/parts { label }
 
 test "a row adds up its children and gaps, and a stack takes the widest" {
   header = row([content("logo", 120), content("search", 200), content("cart", 40)], gap: 10)
@@ -33,14 +28,6 @@ test "a row can be as wide as the largest Int, and no wider" {
   halves = [content("a", Int.max_value() - 3), content("b", 1)]
   expect Table(row(halves, gap: 2), []).range_at(0) == overflows_below(Int.max_value())
   expect Table(row(halves, gap: each(3, 4, Int.max_value())), []) fails :too_wide
-}
-
-// A choice between "long" and "short" forms of one piece of content.
-fn label(name: Str, long: Width, short: Width) -> Component {
-  choice(name, [
-    alternative("long", content("long {name}", long)),
-    alternative("short", content("short {name}", short)),
-  ])
 }
 
 // Returns a line for each range, such as "300 a=long b=short".

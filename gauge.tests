@@ -2,13 +2,7 @@ import ./breakpoints { alternative, choice, content, row, stack }
 import ./choices { add_alternatives, choices_of, ordinary_picks }
 import ./plan { Plan }
 import ./routes { routes_to }
-
-fn label(name: Str, long: Width, short: Width) -> Component {
-  choice(name, [
-    alternative("long", content("long {name}", long)),
-    alternative("short", content("short {name}", short)),
-  ])
-}
+import ./tests/parts { forms, label }
 
 fn numbered(layout: Component, order: List<Text>) -> Choices {
   choices_of(Plan.new(layout, order), layout, proof_only(order))
@@ -62,8 +56,7 @@ test "changing a pick gives what measuring afresh does" {
 }
 
 test "so does changing one from or to no width, or the largest" {
-  widths: List<Width> = [0, 5, Int.max_value()]
-  part = choice("part", widths.map(width => alternative("{width}", content("part", width))))
+  part = forms("part", [0, 5, Int.max_value()])
   parts = List.filled(each(1, 2), part) + [content("other", each(0, 3, 9))]
   layout = each(row(parts), row(parts, gap: 2), stack(parts))
   choices = numbered(layout, ["part", "part"])

@@ -2,10 +2,8 @@
 // under two seconds.
 
 import breakpoints { Component, Range, Table, Width, alternative, choice, content, row, stack }
-
-fn forms(name: Str, widths: [Width]) -> Component {
-  choice(name, widths.map(width => alternative("{width}", content(name, width))))
-}
+import /tests/parts { forms }
+import ./timing { make_in_time }
 
 fn section(number: Int) -> Component {
   forms("s{number}", [1200 + number, 900 + number, 600 + number, 300 + number])
@@ -15,15 +13,6 @@ fn pieces(width: Width) -> List<Component> { List.filled(20, content("piece", wi
 
 // The order is done with each section before it starts on the next.
 fn turns(sections: Int) -> List<Text> { List.filled_by(3 * sections, at => "s{at / 3}") }
-
-fn make_in_time(title: Str, layout: Component, order: [Text]) -> Table {
-  start = Clock.monotonic()
-  table = Table.sparing(layout, order)
-  took = Clock.monotonic() - start
-  Console.print("{title}: {table.ranges.size} ranges in {took}")
-  if took >= 2s { panic("{title}: too slow") }
-  table
-}
 
 fn check_ranges(table: Table, count: Int, widest: Width, narrowest: Width) {
   if table.ranges.size != count { panic("the wrong number of ranges") }

@@ -1,6 +1,7 @@
 // Makes sparing tables for 300 choices, and checks that each takes under two seconds.
 
 import breakpoints { Component, Table, alternative, choice, content, row, stack }
+import ./timing { make_in_time }
 
 const count = 300
 
@@ -16,11 +17,7 @@ fn section(number: Int, forms: Int) -> Component {
 // The order is done with each section before it starts on the next.
 fn check(title: Str, layout: Component, forms: Int) {
   order = List.filled_by(count * (forms - 1), at => "section {at / (forms - 1)}")
-  start = Clock.monotonic()
-  table = Table.sparing(layout, order)
-  took = Clock.monotonic() - start
-  Console.print("{title}: {table.ranges.size} ranges in {took}")
-  if took >= 2s { panic("{title}: too slow") }
+  table = make_in_time(title, layout, order)
   if table.ranges[table.ranges.size - 1] != Table(layout, order).range_at(0) {
     panic("{title}: the wrong widths overflow")
   }

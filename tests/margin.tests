@@ -1,14 +1,8 @@
 // Checks `range_to_show` on layouts that were worked out by hand.
 
 import breakpoints { Component, Range, Table, Width, alternative, choice, content, row, stack }
-
-// A choice between "long" and "short" forms of one piece of content.
-fn label(name: Str, long: Width, short: Width) -> Component {
-  choice(name, [
-    alternative("long", content("long {name}", long)),
-    alternative("short", content("short {name}", short)),
-  ])
-}
+import ./helpers { TableKind, fits, overflows_below }
+import ./parts { label }
 
 // The header in README.md. Its ranges begin at 720, 510, 150 and 0.
 fn header() -> Table {
@@ -27,11 +21,7 @@ fn sparing_page() -> Table {
   Table.sparing(page, ["footer", "search", "menu", "body"])
 }
 
-fn fits(min_width: Width, max_width: Width?) -> Range {
-  Range { min_width, max_width, needed_width: min_width, overflows: false }
-}
-
-const overflow = Range { min_width: 0, max_width: 149, needed_width: 150, overflows: true }
+const overflow = overflows_below(150)
 
 test "a range is kept at its own widths, and up to the margin above them" {
   showing = fits(510, 719)
@@ -116,16 +106,15 @@ test "the margin doesn't keep an overflow once the layout fits" {
 
 // Both kinds have ranges that begin at 556, 196, 188 and 0. The last concession saves less than a
 // scrollbar takes.
-fn help_bar(is_sparing: Bool) -> Table {
+fn help_bar(kind: TableKind) -> Table {
   layout = row([content("logo", 100), label("menu", 400, 40), label("help", 36, 28)], gap: 10)
-  order: List<Text> = ["menu", "help"]
-  if is_sparing { Table.sparing(layout, order) } else { Table(layout, order) }
+  kind.table(layout, ["menu", "help"])
 }
 
-const bar_overflow = Range { min_width: 0, max_width: 187, needed_width: 188, overflows: true }
+const bar_overflow = overflows_below(188)
 
 test "a scrollbar that takes the width into the overflow doesn't bring help's word back" {
-  table = help_bar(each(false, true))
+  table = help_bar(each(TableKind.all))
   expect table.ranges == [fits(556, none), fits(196, 555), fits(188, 195), bar_overflow]
 
   var showing = fits(196, 555)
@@ -137,7 +126,7 @@ test "a scrollbar that takes the width into the overflow doesn't bring help's wo
 }
 
 test "the overflowing range is answered as the range just above it would be" {
-  table = help_bar(each(false, true))
+  table = help_bar(each(TableKind.all))
   expect table.range_to_show(bar_overflow, 187, 16) == bar_overflow
   expect table.range_to_show(bar_overflow, each(188, 211), 16) == fits(188, 195)
   expect table.range_to_show(bar_overflow, 212, 16) == fits(196, 555)
@@ -148,6 +137,6 @@ test "the overflowing range is answered as the range just above it would be" {
 }
 
 test "another table's overflowing range keeps nothing" {
-  table = help_bar(each(false, true))
+  table = help_bar(each(TableKind.all))
   expect table.range_to_show(header().range_at(0), 197, 16) == fits(196, 555)
 }

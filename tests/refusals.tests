@@ -4,6 +4,7 @@ import breakpoints {
   Component, Miscount, Problem, Table, Width, alternative, choice, content, row, stack,
 }
 import random
+import ./helpers { TableKind }
 
 // Unlike a Sketch, a draft can have any names and any number of alternatives.
 type Draft =
@@ -131,15 +132,15 @@ fn problems(layout: Draft, order: [Text]) -> List<Problem> {
 
 fn Draft.is_named(self, name: Str) -> Bool { self is :either(own, _) and own == name }
 
-fn refusal(layout: Draft, order: [Text]) -> Problem? {
-  _ = Table(layout.component(), order) catch problem { return problem }
+fn refusal(kind: TableKind, layout: Draft, order: [Text]) -> Problem? {
+  _ = kind.table(layout.component(), order) catch problem { return problem }
   none
 }
 
 test "a layout is refused just when it has a problem, and for one that it has" (seed: u64) {
   for offset in 0..50 {
     (layout, order) = drafted(seed *% 50 +% u64(offset))
-    if refusal(layout, order) is some(problem) {
+    if refusal(:ordinary, layout, order) is some(problem) {
       expect problems(layout, order).has(problem)
     } else {
       expect problems(layout, order) == []
@@ -147,15 +148,10 @@ test "a layout is refused just when it has a problem, and for one that it has" (
   }
 }
 
-fn sparing_refusal(layout: Draft, order: [Text]) -> Problem? {
-  _ = Table.sparing(layout.component(), order) catch problem { return problem }
-  none
-}
-
 test "a sparing table is refused just as the ordinary one is" (seed: u64) {
   for offset in 0..50 {
     (layout, order) = drafted(seed *% 50 +% u64(offset))
-    expect sparing_refusal(layout, order) == refusal(layout, order)
+    expect refusal(:sparing, layout, order) == refusal(:ordinary, layout, order)
   }
 }
 

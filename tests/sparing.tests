@@ -3,14 +3,8 @@
 import breakpoints {
   Component, Miscount, Range, Table, Width, alternative, choice, content, row, stack,
 }
-
-// A choice between "long" and "short" forms of one piece of content.
-fn label(name: Str, long: Width, short: Width) -> Component {
-  choice(name, [
-    alternative("long", content("long {name}", long)),
-    alternative("short", content("short {name}", short)),
-  ])
-}
+import ./helpers { fits }
+import ./parts { forms, label }
 
 fn tag(name: Str, full: Width, brief: Width, icon: Width) -> Component {
   choice(name, [
@@ -132,8 +126,7 @@ test "taking one concession back can make room for another, in a second round" {
 }
 
 test "with no choices it's the ordinary table, and it's refused as that is" {
-  expect Table.sparing(row([]), []).ranges
-    == [Range { min_width: 0, max_width: none, needed_width: 0, overflows: false }]
+  expect Table.sparing(row([]), []).ranges == [fits(0, none)]
   expect Table.sparing(content("logo", 140), []).ranges == Table(content("logo", 140), []).ranges
   expect Table.sparing(label("menu", 420, 44), []) fails :miscounted(Miscount {
     choice: "menu",
@@ -171,11 +164,6 @@ test "taking back an alternative that's too wide for an Int just doesn't fit" {
     "21 to 110: b=icon",
     "0 to 20: overflows",
   ]
-}
-
-// A choice among pieces of content, whose alternatives are named for their widths.
-fn forms(name: Str, widths: [Width]) -> Component {
-  choice(name, widths.map(width => alternative("{width}", content(name, width))))
 }
 
 fn shop(buy: Component) -> Component {
