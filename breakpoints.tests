@@ -1,4 +1,4 @@
-import ./tests/helpers { fits, overflows_below }
+import ./tests/helpers { fits, outline, overflows_below }
 import ./tests/parts { label }
 
 test "a row adds up its children and gaps, and a stack takes the widest" {
@@ -30,22 +30,20 @@ test "a row can be as wide as the largest Int, and no wider" {
   expect Table(row(halves, gap: each(3, 4, Int.max_value())), []) fails :too_wide
 }
 
-// Returns a line for each range, such as "300 a=long b=short".
-fn outline(layout: Component, order: [Text]) -> List<Text> {
-  table = Table(layout, order)
-  table.ranges.map(range => {
-    start: Text = if range.overflows { "overflow" } else { "{range.min_width}" }
-    shown = table.alternatives_at(range.min_width).map((name, picked) => "{name}={picked}")
-    "{start} {shown.join(" ")}"
-  })
-}
-
 test "things are given up in the order that's asked for" {
   layout = row([label("a", 100, 10), label("b", 200, 20)])
-  expect outline(layout, ["a", "b"])
-    == ["300 a=long b=long", "210 a=short b=long", "30 a=short b=short", "overflow a=short b=short"]
-  expect outline(layout, ["b", "a"])
-    == ["300 a=long b=long", "120 a=long b=short", "30 a=short b=short", "overflow a=short b=short"]
+  expect outline(Table(layout, ["a", "b"])) == [
+    "300 and up: a=long b=long",
+    "210 to 299: a=short b=long",
+    "30 to 209: a=short b=short",
+    "0 to 29: a=short b=short, overflows",
+  ]
+  expect outline(Table(layout, ["b", "a"])) == [
+    "300 and up: a=long b=long",
+    "120 to 299: a=long b=short",
+    "30 to 119: a=short b=short",
+    "0 to 29: a=short b=short, overflows",
+  ]
 }
 
 test "the layout switches one unit below the width that it needs" {
@@ -57,28 +55,34 @@ test "the layout switches one unit below the width that it needs" {
 
 test "concessions that only help together share a breakpoint" {
   layout = stack([label("a", 100, 10), label("b", 100, 20)])
-  expect outline(layout, ["a", "b"])
-    == ["100 a=long b=long", "20 a=short b=short", "overflow a=short b=short"]
+  expect outline(Table(layout, ["a", "b"])) == [
+    "100 and up: a=long b=long",
+    "20 to 99: a=short b=short",
+    "0 to 19: a=short b=short, overflows",
+  ]
 }
 
 test "a concession that saves the layout nothing waits for the next breakpoint, if there is one" {
   layout = stack([label("header", 800, 400), label("footer", 300, 100)])
-  expect outline(layout, ["footer", "header"]) == [
-    "800 header=long footer=long",
-    "400 header=short footer=short",
-    "overflow header=short footer=short",
+  expect outline(Table(layout, ["footer", "header"])) == [
+    "800 and up: header=long footer=long",
+    "400 to 799: header=short footer=short",
+    "0 to 399: header=short footer=short, overflows",
   ]
-  expect outline(layout, ["header", "footer"]) == [
-    "800 header=long footer=long",
-    "400 header=short footer=long",
-    "overflow header=short footer=long",
+  expect outline(Table(layout, ["header", "footer"])) == [
+    "800 and up: header=long footer=long",
+    "400 to 799: header=short footer=long",
+    "0 to 399: header=short footer=long, overflows",
   ]
 }
 
 test "a short label that's no shorter in translation is never used" {
   layout = row([label("a", 100, each(100, 150)), label("b", 200, 50)])
-  expect outline(layout, ["a", "b"])
-    == ["300 a=long b=long", "150 a=long b=short", "overflow a=long b=short"]
+  expect outline(Table(layout, ["a", "b"])) == [
+    "300 and up: a=long b=long",
+    "150 to 299: a=long b=short",
+    "0 to 149: a=long b=short, overflows",
+  ]
 }
 
 test "a wide alternative in the middle is passed over" {
@@ -88,24 +92,24 @@ test "a wide alternative in the middle is passed over" {
     alternative("hidden", row([])),
   ])
 
-  expect outline(search, ["s", "s"]) == ["100 s=field", "0 s=hidden"]
+  expect outline(Table(search, ["s", "s"])) == ["100 and up: s=field", "0 to 99: s=hidden"]
 }
 
 test "a component that's in two alternatives stays as poor as it was" {
   parts = [content("logo", 100), label("menu", 300, 50)]
   header = choice("header", [alternative("row", row(parts)), alternative("stack", stack(parts))])
-  expect outline(header, ["menu", "header"]) == [
-    "400 header=row menu=long",
-    "150 header=row menu=short",
-    "100 header=stack menu=short",
-    "overflow header=stack menu=short",
+  expect outline(Table(header, ["menu", "header"])) == [
+    "400 and up: header=row menu=long",
+    "150 to 399: header=row menu=short",
+    "100 to 149: header=stack menu=short",
+    "0 to 99: header=stack menu=short, overflows",
   ]
 
-  expect outline(header, ["header", "menu"]) == [
-    "400 header=row menu=long",
-    "300 header=stack menu=long",
-    "100 header=stack menu=short",
-    "overflow header=stack menu=short",
+  expect outline(Table(header, ["header", "menu"])) == [
+    "400 and up: header=row menu=long",
+    "300 to 399: header=stack menu=long",
+    "100 to 299: header=stack menu=short",
+    "0 to 99: header=stack menu=short, overflows",
   ]
 }
 
@@ -114,8 +118,12 @@ test "a choice that's off screen isn't listed" {
     alternative("bar", label("a", 90, 60)),
     alternative("icon", content("i", 9)),
   ])
-  expect outline(nav, ["a", "nav"])
-    == ["90 nav=bar a=long", "60 nav=bar a=short", "9 nav=icon", "overflow nav=icon"]
+  expect outline(Table(nav, ["a", "nav"])) == [
+    "90 and up: nav=bar a=long",
+    "60 to 89: nav=bar a=short",
+    "9 to 59: nav=icon",
+    "0 to 8: nav=icon, overflows",
+  ]
 }
 
 test "an alternative that would be a dead end is passed over" {
@@ -125,8 +133,11 @@ test "an alternative that would be a dead end is passed over" {
     alternative("list", content("list", 150)),
   ])
 
-  expect outline(nav, ["nav", "a"])
-    == ["300 nav=bar a=long", "80 nav=bar a=short", "overflow nav=bar a=short"]
+  expect outline(Table(nav, ["nav", "a"])) == [
+    "300 and up: nav=bar a=long",
+    "80 to 299: nav=bar a=short",
+    "0 to 79: nav=bar a=short, overflows",
+  ]
 }
 
 test "a dead end is passed over even if the rest of the layout leaves room for it" {
@@ -138,10 +149,10 @@ test "a dead end is passed over even if the rest of the layout leaves room for i
 
   // "above" with the long label needs 260, so it would fit wherever the chart does.
   page = stack([content("chart", 300), product])
-  expect outline(page, ["product", "buy"]) == [
-    "320 product=beside buy=long",
-    "300 product=beside buy=short",
-    "overflow product=beside buy=short",
+  expect outline(Table(page, ["product", "buy"])) == [
+    "320 and up: product=beside buy=long",
+    "300 to 319: product=beside buy=short",
+    "0 to 299: product=beside buy=short, overflows",
   ]
 
   expect Table(page, ["product", "buy"]).unused() == [("product", "above")]
@@ -152,13 +163,13 @@ test "a poorer alternative is taken once a later concession makes it narrower" {
     alternative("bar", content("b", 100)),
     alternative("list", label("a", 150, 80)),
   ])
-  expect outline(nav, ["nav", "a"])
-    == ["100 nav=bar", "80 nav=list a=short", "overflow nav=list a=short"]
+  expect outline(Table(nav, ["nav", "a"]))
+    == ["100 and up: nav=bar", "80 to 99: nav=list a=short", "0 to 79: nav=list a=short, overflows"]
 }
 
 test "a choice needs an alternative, and a turn for each one but the last" {
   expect Table(choice("a", []), []) fails :no_alternatives("a")
-  expect outline(choice("a", [alternative("only", row([]))]), []) == ["0 a=only"]
+  expect outline(Table(choice("a", [alternative("only", row([]))]), [])) == ["0 and up: a=only"]
   expect Table(label("a", 2, 1), []) fails :miscounted(Miscount {
     choice: "a",
     expected: 1,
@@ -182,8 +193,8 @@ test "a name has to mean one thing" {
 }
 
 test "copies of a choice switch together, on one turn" {
-  expect outline(row([label("a", 9, 1), label("a", 9, 1)]), ["a"])
-    == ["18 a=long", "2 a=short", "overflow a=short"]
+  expect outline(Table(row([label("a", 9, 1), label("a", 9, 1)]), ["a"]))
+    == ["18 and up: a=long", "2 to 17: a=short", "0 to 1: a=short, overflows"]
 }
 
 fn responsible(table: Table, width: Width) -> Text {

@@ -18,3 +18,12 @@ pub fn fits(min_width: Width, max_width: Width?) -> Range {
 pub fn overflows_below(needed_width: Width) -> Range {
   Range { min_width: 0, max_width: needed_width - 1, needed_width, overflows: true }
 }
+
+// Returns a line for each range, such as "150 to 199: a=short b=long".
+pub fn outline(table: Table) -> List<Text> {
+  table.ranges.map(range => {
+    end: Text = if range.max_width is some(most) { "to {most}" } else { "and up" }
+    shown = table.alternatives_at(range.min_width).map((name, form) => "{name}={form}")
+    "{range.min_width} {end}: {shown.join(" ")}{if range.overflows { ", overflows" } else { "" }}"
+  })
+}

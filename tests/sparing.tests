@@ -3,7 +3,7 @@
 import breakpoints {
   Component, Miscount, Range, Table, Width, alternative, choice, content, row, stack,
 }
-import ./helpers { fits }
+import ./helpers { fits, outline }
 import ./parts { forms, label }
 
 fn tag(name: Str, full: Width, brief: Width, icon: Width) -> Component {
@@ -14,59 +14,46 @@ fn tag(name: Str, full: Width, brief: Width, icon: Width) -> Component {
   ])
 }
 
-// Returns a line for each range, with what changes there, such as "150 to 199: a=short".
-fn changes(table: Table) -> List<Text> {
-  var lines = List<Text>(), above = Map<Text, Text>()
-  for range in table.ranges {
-    shown = table.alternatives_at(range.min_width)
-    var words =
-      shown.filter((name, form) => above.get(name) != form).map((name, form) => "{name}={form}")
-    if range.overflows { words.push("overflows") }
-    end: Text = if range.max_width is some(most) { "to {most}" } else { "and up" }
-    lines.push("{range.min_width} {end}: {words.join(" ")}")
-    above = shown
-  }
-
-  lines
-}
-
 test "the header and footer stay as they are when the body stops fitting" {
   header = row([content("logo", 140), label("menu", 420, 44), label("search", 240, 44)], gap: 16)
   page = stack([header, label("body", 884, 320), label("footer", 362, 110)])
   order: List<Text> = ["footer", "search", "menu", "body"]
   table = Table.sparing(page, order)
-  expect changes(table) == [
+  expect outline(table) == [
     "884 and up: menu=long search=long body=long footer=long",
-    "832 to 883: body=short",
-    "636 to 831: search=short",
-    "362 to 635: menu=short",
-    "320 to 361: footer=short",
-    "0 to 319: overflows",
+    "832 to 883: menu=long search=long body=short footer=long",
+    "636 to 831: menu=long search=short body=short footer=long",
+    "362 to 635: menu=short search=short body=short footer=long",
+    "320 to 361: menu=short search=short body=short footer=short",
+    "0 to 319: menu=short search=short body=short footer=short, overflows",
   ]
 
   expect table.responsible_at(832).map(cause => cause.name) == ["logo", "long menu", "long search"]
   expect table.responsible_at(362).map(cause => cause.name) == ["long footer"]
-  expect changes(Table(page, order))[1..]
-    == ["320 to 883: menu=short search=short body=short footer=short", "0 to 319: overflows"]
+  expect outline(Table(page, order)) == [
+    "884 and up: menu=long search=long body=long footer=long",
+    "320 to 883: menu=short search=short body=short footer=short",
+    "0 to 319: menu=short search=short body=short footer=short, overflows",
+  ]
 }
 
 test "if either of two concessions would do, the one that's earlier in the order is made" {
   layout = stack([row([label("a", 100, 50), label("b", 100, 50)]), label("x", 200, 100)])
-  expect changes(Table.sparing(layout, ["a", "b", "x"])) == [
+  expect outline(Table.sparing(layout, ["a", "b", "x"])) == [
     "200 and up: a=long b=long x=long",
-    "150 to 199: a=short x=short",
-    "100 to 149: b=short",
-    "0 to 99: overflows",
+    "150 to 199: a=short b=long x=short",
+    "100 to 149: a=short b=short x=short",
+    "0 to 99: a=short b=short x=short, overflows",
   ]
 }
 
 test "concessions that only help together wait for each other" {
   layout = row([stack([label("a", 100, 50), label("b", 100, 50)]), label("x", 100, 50)])
-  expect changes(Table.sparing(layout, ["a", "x", "b"])) == [
+  expect outline(Table.sparing(layout, ["a", "x", "b"])) == [
     "200 and up: a=long b=long x=long",
-    "150 to 199: x=short",
-    "100 to 149: a=short b=short",
-    "0 to 99: overflows",
+    "150 to 199: a=long b=long x=short",
+    "100 to 149: a=short b=short x=short",
+    "0 to 99: a=short b=short x=short, overflows",
   ]
 }
 
@@ -77,11 +64,11 @@ test "a concession that's never needed is unused, and isn't made in the overflow
   layout = stack([label("banner", 500, 100), product])
   order: List<Text> = ["product", "buy", "banner"]
   table = Table.sparing(layout, order)
-  expect changes(table) == [
+  expect outline(table) == [
     "500 and up: banner=long product=beside buy=long",
-    "350 to 499: banner=short",
-    "200 to 349: product=above",
-    "0 to 199: overflows",
+    "350 to 499: banner=short product=beside buy=long",
+    "200 to 349: banner=short product=above buy=long",
+    "0 to 199: banner=short product=above buy=long, overflows",
   ]
 
   expect table.unused() == [("buy", "short")]
@@ -91,22 +78,22 @@ test "a concession that's never needed is unused, and isn't made in the overflow
 test "copies of a choice are taken back together" {
   text = label("label", 100, 40)
   layout = stack([row([content("logo", 200), text]), text, label("banner", 400, 100)])
-  expect changes(Table.sparing(layout, ["label", "banner"])) == [
+  expect outline(Table.sparing(layout, ["label", "banner"])) == [
     "400 and up: label=long banner=long",
-    "300 to 399: banner=short",
-    "240 to 299: label=short",
-    "0 to 239: overflows",
+    "300 to 399: label=long banner=short",
+    "240 to 299: label=short banner=short",
+    "0 to 239: label=short banner=short, overflows",
   ]
 }
 
 test "an alternative is taken back past one that doesn't fit" {
   layout = stack([tag("tag", 100, 120, 30), label("banner", 110, 20)])
   table = Table.sparing(layout, ["tag", "tag", "banner"])
-  expect changes(table) == [
+  expect outline(table) == [
     "110 and up: tag=full banner=long",
-    "100 to 109: banner=short",
-    "30 to 99: tag=icon",
-    "0 to 29: overflows",
+    "100 to 109: tag=full banner=short",
+    "30 to 99: tag=icon banner=short",
+    "0 to 29: tag=icon banner=short, overflows",
   ]
 
   expect table.unused() == [("tag", "brief")]
@@ -116,12 +103,12 @@ test "taking one concession back can make room for another, in a second round" {
   text = label("label", 120, 20)
   hint = choice("hint", [alternative("text", content("hint", 100)), alternative("echo", text)])
   layout = stack([row([hint, text]), label("banner", 230, 10)])
-  expect changes(Table.sparing(layout, ["hint", "label", "banner"])) == [
+  expect outline(Table.sparing(layout, ["hint", "label", "banner"])) == [
     "230 and up: hint=text label=long banner=long",
-    "220 to 229: banner=short",
-    "120 to 219: label=short",
-    "40 to 119: hint=echo",
-    "0 to 39: overflows",
+    "220 to 229: hint=text label=long banner=short",
+    "120 to 219: hint=text label=short banner=short",
+    "40 to 119: hint=echo label=short banner=short",
+    "0 to 39: hint=echo label=short banner=short, overflows",
   ]
 }
 
@@ -146,23 +133,23 @@ test "an alternative that the ordinary table passes over can be shown" {
   layout = stack([nav, link])
   order: List<Text> = ["nav", "nav", "link"]
   expect Table(layout, order).unused().has(("nav", "list"))
-  expect changes(Table.sparing(layout, order)) == [
+  expect outline(Table.sparing(layout, order)) == [
     "150 and up: nav=bar link=long",
-    "100 to 149: link=short",
-    "80 to 99: nav=list",
-    "0 to 79: overflows",
+    "100 to 149: nav=bar link=short",
+    "80 to 99: nav=list link=short",
+    "0 to 79: nav=list link=short, overflows",
   ]
 }
 
 test "taking back an alternative that's too wide for an Int just doesn't fit" {
   pair = row([tag("a", 100, Int.max_value(), 10), tag("b", 100, Int.max_value(), 10)], gap: 1)
   layout = stack([pair, label("banner", Int.max_value(), 0)])
-  expect changes(Table.sparing(layout, ["a", "b", "a", "b", "banner"])) == [
+  expect outline(Table.sparing(layout, ["a", "b", "a", "b", "banner"])) == [
     "{Int.max_value()} and up: a=full b=full banner=long",
-    "201 to {Int.max_value() - 1}: banner=short",
-    "111 to 200: a=icon",
-    "21 to 110: b=icon",
-    "0 to 20: overflows",
+    "201 to {Int.max_value() - 1}: a=full b=full banner=short",
+    "111 to 200: a=icon b=full banner=short",
+    "21 to 110: a=icon b=icon banner=short",
+    "0 to 20: a=icon b=icon banner=short, overflows",
   ]
 }
 
@@ -174,13 +161,13 @@ test "a short label that's longer in translation doesn't overrule the order" {
   longer: Width = each(250, 700)
   page = shop(forms("buy", [160, longer, 40]))
   table = Table.sparing(page, ["help", "buy", "menu", "buy", "body"])
-  expect changes(table) == [
+  expect outline(table) == [
     "800 and up: help=90 buy=160 menu=400 body=800",
-    "650 to 799: body=100",
-    "590 to 649: help=30",
-    "230 to 589: menu=40",
-    "110 to 229: buy=40",
-    "0 to 109: overflows",
+    "650 to 799: help=90 buy=160 menu=400 body=100",
+    "590 to 649: help=30 buy=160 menu=400 body=100",
+    "230 to 589: help=30 buy=160 menu=40 body=100",
+    "110 to 229: help=30 buy=40 menu=40 body=100",
+    "0 to 109: help=30 buy=40 menu=40 body=100, overflows",
   ]
 
   expect table.unused() == [("buy", "{longer}")]
@@ -195,12 +182,12 @@ test "an alternative that holds a choice isn't tried in place of a plain one" {
 
   page = stack([forms("banner", [110, 20]), card])
   table = Table.sparing(page, ["card", "label", "card", "banner"])
-  expect changes(table) == [
+  expect outline(table) == [
     "110 and up: banner=110 card=label label=103",
-    "103 to 109: banner=20",
-    "73 to 102: card=73",
-    "32 to 72: card=32",
-    "0 to 31: overflows",
+    "103 to 109: banner=20 card=label label=103",
+    "73 to 102: banner=20 card=73",
+    "32 to 72: banner=20 card=32",
+    "0 to 31: banner=20 card=32, overflows",
   ]
 
   expect table.unused() == [("label", "56")]
@@ -214,7 +201,11 @@ test "an alternative that holds a choice is tried as it is, so the order may not
   ])
 
   table = Table.sparing(shop(buy), ["help", "buy", "menu", "buy", "body"])
-  expect changes(table)[2..4] == ["290 to 649: menu=40", "230 to 289: help=30"]
+  expect outline(table)[1..4] == [
+    "650 to 799: help=90 buy=160 menu=400 body=100",
+    "290 to 649: help=90 buy=160 menu=40 body=100",
+    "230 to 289: help=30 buy=160 menu=40 body=100",
+  ]
 }
 
 test "a plain alternative is compared with richer ones beyond one that holds a choice" {
@@ -226,5 +217,9 @@ test "a plain alternative is compared with richer ones beyond one that holds a c
   ])
 
   table = Table.sparing(shop(buy), ["help", "buy", "buy", "menu", "buy", "body"])
-  expect changes(table)[2..4] == ["590 to 649: help=30", "230 to 589: menu=40"]
+  expect outline(table)[1..4] == [
+    "650 to 799: help=90 buy=160 menu=400 body=100",
+    "590 to 649: help=30 buy=160 menu=400 body=100",
+    "230 to 589: help=30 buy=160 menu=40 body=100",
+  ]
 }
