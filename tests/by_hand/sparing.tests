@@ -3,8 +3,8 @@
 import breakpoints {
   Component, Miscount, Range, Table, Width, alternative, choice, content, row, stack,
 }
-import ./helpers { fits, outline }
-import ./parts { forms, label }
+import ../helpers { fits, outline }
+import ../parts { forms, label }
 
 fn tag(name: Str, full: Width, brief: Width, icon: Width) -> Component {
   choice(name, [

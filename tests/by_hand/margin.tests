@@ -1,8 +1,8 @@
 // Checks `range_to_show` on layouts that were worked out by hand.
 
 import breakpoints { Component, Range, Table, Width, alternative, choice, content, row, stack }
-import ./helpers { TableKind, fits, overflows_below }
-import ./parts { label }
+import ../helpers { TableKind, fits, overflows_below }
+import ../parts { label }
 
 // The header in README.md. Its ranges begin at 720, 510, 150 and 0.
 fn header() -> Table {

@@ -4,7 +4,7 @@ import breakpoints {
   Component, Miscount, Problem, Table, Width, alternative, choice, content, row, stack,
 }
 import random
-import ./helpers { TableKind }
+import ../helpers { TableKind }
 
 // Unlike a Sketch, a draft can have any names and any number of alternatives.
 type Draft =
