@@ -5,13 +5,14 @@ import ../helpers { TableKind, fits, overflows_below }
 import ../parts { label }
 
 // The header in README.md. Its ranges begin at 720, 510, 150 and 0.
-fn header() -> Table {
+fn header(kind: TableKind = :ordinary) -> Table {
   search = choice("search", [
     alternative("field", content("search field", 200)),
     alternative("hidden", row([])),
   ])
 
-  Table(row([content("logo", 100), label("menu", 400, 40), search], gap: 10), ["search", "menu"])
+  layout = row([content("logo", 100), label("menu", 400, 40), search], gap: 10)
+  kind.table(layout, ["search", "menu"])
 }
 
 // Its widest ranges begin at 884, 832 and 636.
@@ -139,4 +140,25 @@ test "the overflowing range is answered as the range just above it would be" {
 test "another table's overflowing range keeps nothing" {
   table = help_bar(each(TableKind.all))
   expect table.range_to_show(header().range_at(0), 197, 16) == fits(196, 555)
+}
+
+test "another table's overflowing range counts as this one's just if they're equal" {
+  table = header(each(TableKind.all))
+  expect table.ranges == [fits(720, none), fits(510, 719), fits(150, 509), overflow]
+
+  same = Table(content("logo", 150), []).range_at(0)
+  expect same == overflow
+  expect table.range_to_show(same, 149, 16) == overflow
+  expect table.range_to_show(same, 525, 16) == fits(150, 509)
+  expect table.range_to_show(same, 526, 16) == fits(510, 719)
+
+  similar = Table(content("logo", 151), []).range_at(0)
+  expect table.range_to_show(similar, 525, 16) == fits(510, 719)
+}
+
+test "with no choices, the margin keeps neither range" {
+  table = each(TableKind.all).table(content("logo", 120), [])
+  expect table.range_to_show(overflows_below(120), 119, 16) == overflows_below(120)
+  expect table.range_to_show(overflows_below(120), each(120, 5_000), 16) == fits(120, none)
+  expect table.range_to_show(fits(120, none), 119, 16) == overflows_below(120)
 }

@@ -1,7 +1,7 @@
 // Checks which layouts are refused, and why.
 
-import breakpoints { Miscount, Table, alternative, choice, content, row }
-import ../helpers { outline }
+import breakpoints { Component, Miscount, Table, Width, alternative, choice, content, row }
+import ../helpers { TableKind, fits, outline, overflows_below }
 import ../parts { label }
 
 test "a choice needs an alternative, and a turn for each one but the last" {
@@ -27,4 +27,18 @@ test "a name has to mean one thing" {
   nested = choice("a", [alternative("long", label("a", 2, 1)), alternative("short", row([]))])
   expect Table(nested, ["a"]) fails :conflicting_choices("a")
   expect Table(label("a", 2, 1), ["a", "long a"]) fails :unknown_choice("long a")
+}
+
+fn narrow_or_huge(extra: Width) -> Component {
+  huge = row([content("largest", Int.max_value()), content("extra", extra)])
+  choice("a", [alternative("narrow", content("narrow", 10)), alternative("huge", huge)])
+}
+
+test "a row that's too wide is refused even if no width would show it" {
+  kind = each(TableKind.all)
+  expect kind.table(narrow_or_huge(1), ["a"]) fails :too_wide
+
+  table = kind.table(narrow_or_huge(0), ["a"])
+  expect table.ranges == [fits(10, none), overflows_below(10)]
+  expect table.unused() == [("a", "huge")]
 }

@@ -223,3 +223,17 @@ test "a plain alternative is compared with richer ones beyond one that holds a c
     "230 to 589: help=30 buy=160 menu=40 body=100",
   ]
 }
+
+test "a layout that narrows to nothing never overflows, and its last range can be kept" {
+  layout = stack([label("menu", 300, 0), label("banner", 500, 0)])
+  table = Table.sparing(layout, ["menu", "banner"])
+  expect outline(table) == [
+    "500 and up: menu=long banner=long",
+    "300 to 499: menu=long banner=short",
+    "0 to 299: menu=short banner=short",
+  ]
+
+  expect table.responsible_at(0) == []
+  expect table.range_to_show(fits(0, 299), 315, 16) == fits(0, 299)
+  expect table.range_to_show(fits(0, 299), 316, 16) == fits(300, 499)
+}
