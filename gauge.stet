@@ -6,8 +6,9 @@ import ./component { Component, Content, Kind }
 import ./drawing { measures }
 import ./meaning { largest, side_by_side }
 import ./picking { are_picks_for, pick_for, width_with }
-import ./routes { Route, has_copy, reach_every_copy }
+import ./routes { Route, reach_every_copy }
 import ./staircase { Width }
+import ./validity { has_choice }
 
 // How wide a component is, and each of its children, on screen or not.
 pub type Gauge {
@@ -100,7 +101,7 @@ pub fn Gauge.set_pick(
   prove every at, child in @children {
     is_gauge_of(child, component.children[at], choices, changed)
   } by {
-    if not has_copy(component.children[at], choices.key_at(choice))
+    if not has_choice(component.children[at], choices.key_at(choice))
         and is_gauge_of(child, component.children[at], choices, picks) {
       is_untouched(child, component.children[at], choices, picks, choice, pick)
     }
@@ -263,7 +264,7 @@ proof fn is_untouched(
   pick: Size,
 ) {
   require is_gauge_of(gauge, component, choices, picks), choice < picks.size
-  require choice < choices.size, not has_copy(component, choices.key_at(choice))
+  require choice < choices.size, not has_choice(component, choices.key_at(choice))
 
   spec changed = picks.with_item_at(choice, pick)
   claim is_gauge_of(gauge, component, choices, changed)

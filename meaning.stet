@@ -117,18 +117,6 @@ pub spec fn widths_at(plans: [Plan], stage: Stage) -> [Int] {
   plans.map(plan => Int(plan.stairs.at(stage).width))
 }
 
-// `least_width` lives up to its name: whichever alternatives a plan picks, it's at least that wide.
-pub proof fn nothing_is_narrower(plan: Plan, component: Component, order: [Text], stage: Stage) {
-  require is_plan_of(plan, component, order), stage <= order.size
-  claim shown_width(plan, stage) >= least_width(component)
-
-  prove every at, child in plan.children {
-    shown_width(child, stage) >= least_width(component.children[at])
-  } by {
-    nothing_is_narrower(child, component.children[at], order, stage)
-  }
-}
-
 // No concession is put off: an alternative that's narrower than any richer one can get is picked
 // as soon as its turn has come.
 pub proof fn no_saving_is_put_off(plan: Plan, choice: Component, order: [Text], stage: Stage) {

@@ -55,8 +55,3 @@ pub spec fn is_tiling(ranges: [Range]) -> Bool {
       every earlier in 0..later { ranges[earlier].min_width > ranges[later].min_width }
     }
 }
-
-pub proof fn no_width_is_in_two_ranges(ranges: [Range], width: Width, first: Size, second: Size) {
-  require is_tiling(ranges), first < second < ranges.size
-  claim not (ranges[first].has(width) and ranges[second].has(width))
-}

@@ -1,6 +1,7 @@
 // Finds the copies of a choice, so that a change to it can go straight to them.
 
 import ./component { Component }
+import ./validity { has_choice }
 
 // The child at position `at` is a copy of the choice, or has copies that `onward` leads to.
 pub data Route { at: Size, onward: List<Route> }
@@ -32,13 +33,8 @@ pub spec fn reach_every_copy(routes: [Route], component: Component, name: Text) 
         and reach_every_copy(route.onward, component.children[route.at], name)
     })
     and every at, child in component.children {
-      if has_copy(child, name) {
+      if has_choice(child, name) {
         any route in routes { route.at == at }
       }
     }
-}
-
-pub spec fn has_copy(component: Component, name: Text) -> Bool {
-  (component.kind is :choice(own, _) and own == name)
-    or any child in component.children { has_copy(child, name) }
 }
