@@ -5,7 +5,7 @@ pub module
 
 import ./arrangement { is_complete, is_on_screen, setters_of, width_of }
 import ./component as tree
-import ./meaning { is_plan_of, least_width, shown_width }
+import ./meaning { is_plan_of }
 import ./names
 import ./picking { shows_with }
 import ./plan { Plan }
@@ -107,55 +107,6 @@ pub fn Table.new(layout: Component, order: [Text]) -> Table fails Problem {
     result.layout == layout and result.order == order and result.spared is none
   }
 
-  claim if succeeds { is_plan_of(result.plan, layout, order) }
-  claim if succeeds {
-    every width: Width { result.stage_for(width) <= order.size }
-  }
-
-  // What's shown fits, unless its range is marked, and it's marked only if nothing would fit.
-  claim if succeeds {
-    every width: Width {
-      range = result.range_at(width)
-      shown = shown_width(result.plan, result.stage_for(width))
-      range.needed_width == shown
-        and range.overflows == (shown > width)
-        and range.overflows == (least_width(layout) > width)
-    }
-  }
-
-  // One arrangement serves a whole range.
-  claim if succeeds {
-    every width: Width {
-      result.stage_for(width) == result.stage_for(result.range_at(width).min_width)
-    }
-  }
-
-  // The order is followed no further than the width demands.
-  claim if succeeds {
-    every width: Width {
-      every earlier in 0..result.stage_for(width) { shown_width(result.plan, earlier) > width }
-    }
-  }
-
-  // No breakpoint is lost: wherever the order has got to, a range begins at the width it needs.
-  claim if succeeds {
-    every stage in 0..=order.size {
-      result.ranges.any(range => {
-        not range.overflows and range.min_width == shown_width(result.plan, stage)
-      })
-    }
-  }
-
-  // Each breakpoint is where the wider arrangement stops fitting, and switching there saves width.
-  claim if succeeds {
-    every at in 1..result.ranges.size {
-      wider = result.ranges[at - 1]
-      narrower = result.ranges[at]
-      wider.min_width == wider.needed_width
-        and (narrower.overflows or narrower.needed_width < wider.needed_width)
-    }
-  }
-
   names.check(layout, order)
   plan = Plan.new(layout, order)
   ranges = spans.ranges_of(plan.stairs)
@@ -172,16 +123,6 @@ pub fn Table.sparing(layout: Component, order: [Text]) -> Table fails Problem {
   claim if Table.new(layout, order) fails reason { fails own and own == reason }
   claim if succeeds {
     result.layout == layout and result.order == order and result.spared is not none
-  }
-
-  // Each breakpoint is where the wider arrangement stops fitting, and switching there saves width.
-  claim if succeeds {
-    every at in 1..result.ranges.size {
-      wider = result.ranges[at - 1]
-      narrower = result.ranges[at]
-      wider.min_width == wider.needed_width
-        and (narrower.overflows or narrower.needed_width < wider.needed_width)
-    }
   }
 
   ordinary = Table.new(layout, order)

@@ -3,7 +3,7 @@
 import ./arrangement { Arrangement, is_complete, pick_in, setters_of, shows_child, width_of }
 import ./breakpoints { Range, Table, Width }
 import ./component { Component, Content }
-import ./meaning { least_width }
+import ./meaning { least_width, shown_width }
 import ./picking { is_no_poorer }
 import ./reading { never_goes_back }
 import ./resizing { narrower_content, wider_content, width_if }
@@ -26,6 +26,11 @@ pub proof fn what_is_shown_fits(table: Table, width: Width) {
 pub proof fn a_range_has_one_arrangement(table: Table, one: Width, other: Width) {
   require table.range_at(one) == table.range_at(other)
   claim table.alternatives_at(one) == table.alternatives_at(other)
+}
+
+// The widths that overflow are just those below the narrowest combination of my alternatives.
+pub proof fn overflow_ends_at_the_least_width(table: Table, width: Width) {
+  claim table.range_at(width).overflows == (least_width(table.layout) > width)
 }
 
 // A width is marked as overflowing only if no combination of my alternatives fits it.
@@ -71,6 +76,37 @@ pub proof fn every_switch_saves_width(table: Table, width: Width) {
   require width > 0, table.alternatives_at(width - 1) != table.alternatives_at(width)
   claim width_of(table.layout, table.alternatives_at(width)) == width
   claim width_of(table.layout, table.alternatives_at(width - 1)) < width
+}
+
+// Each breakpoint is where the wider arrangement stops fitting, and switching there saves width.
+pub proof fn every_breakpoint_is_needed(table: Table) {
+  claim every at in 1..table.ranges.size {
+    wider = table.ranges[at - 1]
+    narrower = table.ranges[at]
+    wider.min_width == wider.needed_width
+      and (narrower.overflows or narrower.needed_width < wider.needed_width)
+  }
+}
+
+// An ordinary table shows one stage of the order throughout a range. It follows the order no
+// further than the width demands, since every earlier stage is too wide.
+pub proof fn the_order_stops_when_it_fits(table: Table, width: Width) {
+  require table.spared is none
+
+  spec stage = table.stage_for(width)
+  claim stage <= table.order.size and stage == table.stage_for(table.range_at(width).min_width)
+  claim table.range_at(width).needed_width == shown_width(table.plan, stage)
+  claim every earlier in 0..stage { shown_width(table.plan, earlier) > width }
+}
+
+// No breakpoint is lost: wherever the order has got to, a range begins at the width it needs.
+pub proof fn every_stage_has_a_range(table: Table) {
+  require table.spared is none
+  claim every stage in 0..=table.order.size {
+    table.ranges.any(range => {
+      not range.overflows and range.min_width == shown_width(table.plan, stage)
+    })
+  }
 }
 
 // No content is blamed wrongly: making what's named any wider would raise the threshold.
