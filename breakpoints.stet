@@ -162,8 +162,11 @@ pub fn Table.range_to_show(self, showing: Range, width: Width, margin: Width) ->
   current = @range_at(width)
   if @range_at(showing.min_width) != showing { return current }
 
-  // This is the range in which that arrangement fits. The margin never keeps it once it doesn't.
+  // A range that fits begins at its `needed_width`, so this finds it again. The overflowing range
+  // needs the width at which the one just above it begins, so this is where it becomes that one.
   fitting = @range_at(showing.needed_width)
+
+  // The margin never keeps an arrangement that has stopped fitting.
   if width < fitting.min_width { return current }
 
   if width - (fitting.max_width else width) <= margin { fitting } else { current }

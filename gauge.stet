@@ -63,8 +63,10 @@ pub fn Gauge.set_pick(
   if @number == choice { @pick = pick }
 
   // A row or a stack can nearly always follow a child without going over its other children, of
-  // which a long page has thousands.
-  var is_stale = component.kind is :choice(_, _)
+  // which a long page has thousands. A choice needs no such shortcut, since it reads just one
+  // child.
+  is_choice = component.kind is :choice(_, _)
+  var shortcut_failed = false
   proof widths_add_up(component, @children, choices, picks)
   for done, route in routes {
     invariant every at, child in @children {
@@ -75,7 +77,9 @@ pub fn Gauge.set_pick(
       }
     }
 
-    invariant is_stale or is_width_of(@width, component.kind, widths_of(@children))
+    invariant is_choice
+      or shortcut_failed
+      or is_width_of(@width, component.kind, widths_of(@children))
 
     spec widths = widths_of(@children)
     before = @children[route.at].width
@@ -88,13 +92,13 @@ pub fn Gauge.set_pick(
       picks,
     )
     after = @children[route.at].width
-    if is_stale { continue }
+    if is_choice or shortcut_failed { continue }
 
     proof resizing_adds_up(component.kind, @width, widths, route.at, after)
     if resized(component.kind, @width, before, after) is some(width) {
       @width = width
     } else {
-      is_stale = true
+      shortcut_failed = true
     }
   }
 
@@ -108,20 +112,26 @@ pub fn Gauge.set_pick(
   }
 
   proof widths_add_up(component, @children, choices, changed)
-  if is_stale { @width = width_from(component.kind, @children, @pick) }
+  if is_choice or shortcut_failed { @width = width_from(component.kind, @children, @pick) }
 }
 
 // Returns the new width of a row or a stack, when one of its children goes from `before` to
 // `after`. Returns none if it takes the other children to tell.
 fn resized(kind: Kind, width: Width, before: Width, after: Width) -> Width? {
-  if kind is :row(gap) {
-    if after < before and width == Int.max_value() { return none }
+  match kind {
+    :row(gap) => {
+      // The largest Int may stand for any greater width, so there's no true total to subtract from.
+      // Adding is safe, since the row stays at the largest Int either way.
+      if after < before and width == Int.max_value() { return none }
 
-    total = with_gap(width, gap) - with_gap(before, gap) + with_gap(after, gap)
-    return Int((total - gap).clamp(0, Int.max_value()))
+      total = with_gap(width, gap) - with_gap(before, gap) + with_gap(after, gap)
+      Int((total - gap).clamp(0, Int.max_value()))
+    }
+
+    // A stack is as wide as its widest child. If that one narrows, any other may now be the widest.
+    :stack => if after < before and before == width { none } else { max(width, after) }
+    :content(_) | :choice(_, _) => none
   }
-
-  if after < before and before == width { none } else { max(width, after) }
 }
 
 // A child with no width isn't there, so it gets no gap.
