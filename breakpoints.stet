@@ -5,15 +5,17 @@ pub module
 
 import ./arrangement { is_complete, is_on_screen, setters_of, width_of }
 import ./component as tree
+import ./drawing { gauge_is_exact, measures }
+import ./gauge { Gauge }
+import ./lookups { Selection }
 import ./meaning { is_plan_of }
 import ./names
-import ./picking { shows_with }
 import ./plan { Plan }
 import ./problem
 import ./ranges as spans
 import ./reading {
-  draws_the_plan, has_picks_of, one_form_for_a_name, plan_offers, same_offers, same_setters,
-  setters_at, shows,
+  draws_the_selection, every_pick_exists, is_selection_for, lists_all_shown, one_form_for_a_name,
+  plan_offers, same_offers, same_on_screen, same_setters, selected_width, setters_at, shows,
 }
 import ./sparing { Sparing, is_sparing_of }
 import ./staircase { Stage }
@@ -87,7 +89,10 @@ pub type Table {
   internal readonly order: ProofOnly<List<Text>>,
 }
   claim spans.is_tiling(@ranges)
-  claim spans.are_ranges_of(@ranges, if @spared is some(own) { own.stairs } else { @plan.stairs })
+  claim spans.are_ranges_of(
+    @ranges,
+    if @spared is some(own) { own.widths } else { @plan.stairs.steps.map(step => step.width) },
+  )
   claim has_clear_names(@layout)
   claim @order.size <= Size.max_items() and is_plan_of(@plan, @layout, @order)
   claim @plan.stairs.last().stage <= @order.size
@@ -109,7 +114,7 @@ pub fn Table.new(layout: Component, order: [Text]) -> Table fails Problem {
 
   names.check(layout, order)
   plan = Plan.new(layout, order)
-  ranges = spans.ranges_of(plan.stairs)
+  ranges = spans.ranges_of(plan.stairs.steps.map(step => step.width))
   Table { plan, ranges, spared: none, layout: proof_only(layout), order: proof_only(order) }
 }
 
@@ -127,7 +132,7 @@ pub fn Table.sparing(layout: Component, order: [Text]) -> Table fails Problem {
 
   ordinary = Table.new(layout, order)
   spared = Sparing.new(layout, order, ordinary.plan)
-  Table { ..ordinary, ranges: spans.ranges_of(spared.stairs), spared }
+  Table { ..ordinary, ranges: spans.ranges_of(spared.widths), spared }
 }
 
 // Returns the range that a width is in.
@@ -187,26 +192,26 @@ pub fn Table.alternatives_at(self, width: Width) -> Map<Text, Text> {
 
   // It gives just what the table picks, for every copy of every choice on screen.
   claim every name: Text {
-    every form: Text {
-      (result.get(name) == form) == @shows_at(@stage_for(width), name, form)
-    }
+    every form: Text { (result.get(name) == form) == @shows_at(width, name, form) }
   }
 
-  if @spared is some(own) { return own.alternatives_in(@stage_for(width)) }
-
+  selection = @selection_at(width)
+  proof every_pick_exists(selection, @plan, @layout, @order)
   var shown = Map<Text, Text>()
-  @plan.add_alternatives(@stage_for(width), edit shown)
-  prove @stage_for(width) <= @order.size
-  prove every name, form in shown { shows(@plan, @stage_for(width), name, form) }
+  selection.add_alternatives(@plan, edit shown)
   prove every name: Text {
     every form: Text {
-      if shows(@plan, @stage_for(width), name, form) { shown.get(name) == form }
+      if shows(@plan, selection, name, form) { shown.get(name) == form }
     }
   } by {
-    one_form_for_a_name(@plan, @layout, @order, @stage_for(width), name, form, shown[name])
+    one_form_for_a_name(selection, @plan, @layout, @order, name, form, shown[name])
   }
 
-  proof draws_the_plan(shown, @plan, @layout, @order, @stage_for(width))
+  prove every name: Text { shown.has(name) == is_on_screen(@layout, shown, name) } by {
+    same_on_screen(shown, selection, @plan, @layout, @order, name)
+  }
+
+  proof draws_the_selection(shown, selection, @plan, @layout, @order)
   shown
 }
 
@@ -218,18 +223,32 @@ pub fn Table.responsible_at(self, width: Width) -> List<Content> {
   claim never panics except ["deep recursion"]
   claim result == setters_of(@layout, @alternatives_at(width))
 
-  if @spared is some(own) { return own.responsible_in(@stage_for(width)) }
+  var found = List<Content>()
+  selection = @selection_at(width)
+  match selection {
+    :planned(stage) => {
+      prove every shown: Map<Text, Text> {
+        if lists_all_shown(shown, @plan, selection) {
+          setters_of(@layout, shown) == setters_at(@plan, stage)
+        }
+      } by {
+        same_setters(shown, @plan, @layout, @order, stage)
+      }
 
-  prove every shown: Map<Text, Text> {
-    if has_picks_of(shown, @plan, @stage_for(width)) {
-      setters_of(@layout, shown) == setters_at(@plan, @stage_for(width))
+      @plan.add_responsible(stage, edit found)
     }
-  } by {
-    same_setters(shown, @plan, @layout, @order, @stage_for(width))
+    :spared(own, picks) => {
+      gauge = Gauge.new(own.layout, own.choices, picks)
+      prove every shown: Map<Text, Text> {
+        if lists_all_shown(shown, @plan, selection) { measures(gauge, @layout, shown) }
+      } by {
+        gauge_is_exact(gauge, shown, selection, @plan, @layout, @order)
+      }
+
+      gauge.add_responsible(own.layout, edit found)
+    }
   }
 
-  var found = List<Content>()
-  @plan.add_responsible(@stage_for(width), edit found)
   found
 }
 
@@ -242,7 +261,7 @@ pub fn Table.unused(self) -> List<(Text, Text)> {
   claim every named: (Text, Text) {
     result.has(named)
       == (offers(@layout, named.0, named.1)
-        and every width: Width { not @shows_at(@stage_for(width), named.0, named.1) })
+        and every width: Width { not @shows_at(width, named.0, named.1) })
   }
 
   prove every named: (Text, Text) {
@@ -252,17 +271,18 @@ pub fn Table.unused(self) -> List<(Text, Text)> {
   }
 
   prove every width: Width {
-    any range in @ranges { @stage_for(width) == @stage_for(range.min_width) }
+    any range in @ranges {
+      identical(@selection_at(width), @selection_at(range.min_width))
+    }
   } by {
-    prove @stage_for(width) == @stage_for(@range_at(width).min_width)
+    prove identical(@selection_at(width), @selection_at(@range_at(width).min_width))
   }
 
   var all = Set<(Text, Text)>(), used = Set<(Text, Text)>()
   @plan.add_all_alternatives(edit all)
   for at, range in @ranges {
     invariant every named: (Text, Text) {
-      used.has(named)
-        == any done in @ranges[..at] { @shows_at(@stage_for(done.min_width), named.0, named.1) }
+      used.has(named) == any done in @ranges[..at] { @shows_at(done.min_width, named.0, named.1) }
     }
 
     spec before = used
@@ -280,21 +300,26 @@ pub fn Table.unused(self) -> List<(Text, Text)> {
   all.difference(used).keys()
 }
 
-// Returns a stage of the plan, or in a sparing table the position of one of its own arrangements.
-internal fn Table.stage_for(self, width: Width) -> Stage {
+// Returns what to show at a width. This is the one place where reading depends on the kind of
+// table.
+internal fn Table.selection_at(self, width: Width) -> Selection {
+  claim is_selection_for(result, @plan, @layout, @order)
+  claim selected_width(result, @plan, @layout) == @range_at(width).needed_width
+
   if @spared is some(own) {
-    own.stairs.for_width(width).stage
+    :spared(own, own.picks_by_range[own.position_for(width)])
   } else {
-    @plan.stairs.for_width(width).stage
+    :planned(@plan.stairs.for_width(width).stage)
   }
 }
 
-// At a stage, a choice of this name is on screen, and has picked the alternative named `form`.
-spec fn Table.shows_at(self, stage: Stage, name: Text, form: Text) -> Bool {
-  if @spared is some(own) {
-    stage < own.arrangements.size
-      and shows_with(@layout, own.choices, own.arrangements[stage], name, form)
-  } else {
-    shows(@plan, stage, name, form)
-  }
+// At a width, a choice of this name is on screen, and has picked the alternative named `form`.
+spec fn Table.shows_at(self, width: Width, name: Text, form: Text) -> Bool {
+  shows(@plan, @selection_at(width), name, form)
+}
+
+// How far the order has to be followed for the layout to fit a width, or to be as narrow as it
+// gets.
+internal spec fn Table.stage_for(self, width: Width) -> Stage {
+  @plan.stairs.for_width(width).stage
 }

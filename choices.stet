@@ -2,7 +2,7 @@
 
 import ./component { Component }
 import ./meaning { is_plan_of }
-import ./picking { are_choices_of, are_picks_for, describes, is_plain, picks_at_stage, shows_with }
+import ./picking { are_choices_of, describes, is_plain, picks_at_stage }
 import ./plan { Plan }
 import ./staircase { Stage, Staircase, Width }
 import ./validity { contains, has_choice, has_clear_names, is_named }
@@ -115,35 +115,4 @@ pub fn ordinary_picks(choices: Choices, stage: Stage) -> Picks {
   claim result == picks_at_stage(choices, stage)
 
   List.filled_by(choices.size, number => choices.value_at(number).stairs.at(stage).pick)
-}
-
-// Records the alternative that each choice on screen shows, in reading order.
-pub fn add_alternatives(
-  component: Component,
-  choices: Choices,
-  picks: Picks,
-  edit shown: Map<Text, Text>,
-) {
-  proved require are_picks_for(component, choices, picks)
-  claim every name, form in shown {
-    (old shown).get(name) == form or shows_with(component, choices, picks, name, form)
-  }
-
-  claim every name, _ in old shown { shown.has(name) }
-  claim every name: Text {
-    every form: Text {
-      if shows_with(component, choices, picks, name, form) { shown.has(name) }
-    }
-  }
-
-  match component.kind {
-    :content(_) | :row(_) | :stack => {
-      for child in component.children { add_alternatives(child, choices, picks, edit shown) }
-    }
-    :choice(name, alternative_names) => {
-      pick = picks[number_of(choices, name)]
-      shown[name] = alternative_names[pick]
-      add_alternatives(component.children[pick], choices, picks, edit shown)
-    }
-  }
 }

@@ -37,33 +37,6 @@ pub spec fn width_with(component: Component, choices: Choices, picks: [Size]) ->
   }
 }
 
-// A choice of this name is on screen, and picks the alternative named `form`.
-pub spec fn shows_with(
-  component: Component,
-  choices: Choices,
-  picks: [Size],
-  name: Text,
-  form: Text,
-) -> Bool {
-  picks_form(component, choices, picks, name, form) or any at, child in component.children {
-    (if component.kind is :choice(own, _) { pick_for(choices, picks, own) == at } else { true })
-      and shows_with(child, choices, picks, name, form)
-  }
-}
-
-// The same, of the component itself.
-pub spec fn picks_form(
-  component: Component,
-  choices: Choices,
-  picks: [Size],
-  name: Text,
-  form: Text,
-) -> Bool {
-  component.kind is :choice(own, forms)
-    and own == name
-    and forms.get(pick_for(choices, picks, name)) == form
-}
-
 // No choice picks a poorer alternative in `picks` than it does in `other`.
 pub spec fn is_no_poorer(picks: [Size], other: [Size]) -> Bool {
   picks.size == other.size and every number, pick in picks { pick <= other[number] }

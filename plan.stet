@@ -6,7 +6,7 @@ import ./meaning {
   shown_width, side_by_side, smallest, takes_its_turns, widths_at,
 }
 import ./problem { Miscount, Problem }
-import ./reading { plan_offers, setters_at, shows }
+import ./reading { plan_offers, setters_at }
 import ./staircase { Stage, Staircase, Step, Width }
 import ./validity { can_be_planned, contains, is_at_fault }
 
@@ -271,31 +271,6 @@ fn first_narrowest(alternatives: [Plan], first: Size, last: Size, stage: Stage) 
   }
 
   best
-}
-
-// Records the alternative that each choice on screen shows at a stage, in reading order.
-pub fn Plan.add_alternatives(self, stage: Stage, edit shown: Map<Text, Text>) {
-  claim every name, form in shown {
-    (old shown).get(name) == form or shows(self, stage, name, form)
-  }
-
-  claim every name, _ in old shown { shown.has(name) }
-  claim every name: Text {
-    every form: Text {
-      if shows(self, stage, name, form) { shown.has(name) }
-    }
-  }
-
-  match @kind {
-    :content(_) | :row(_) | :stack => {
-      for child in @children { child.add_alternatives(stage, edit shown) }
-    }
-    :choice(name, alternative_names) => {
-      pick = @stairs.at(stage).pick
-      shown[name] = alternative_names[pick]
-      @children[pick].add_alternatives(stage, edit shown)
-    }
-  }
 }
 
 // Adds the content that sets this component's width at a stage, in reading order.

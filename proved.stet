@@ -1,13 +1,15 @@
 // The rules in NOTES.md, as they hold for what a caller is given by any table.
 
 import ./arrangement { Arrangement, is_complete, pick_in, setters_of, shows_child, width_of }
-import ./breakpoints { Range, Table, Width }
+import ./breakpoints { Table }
 import ./component { Component, Content }
 import ./meaning { least_width, shown_width }
 import ./picking { is_no_poorer }
-import ./reading { never_goes_back }
+import ./ranges { Range }
+import ./reading { shows_its_selection }
 import ./resizing { narrower_content, wider_content, width_if }
-import ./sparing_rules { shows_its_picks }
+import ./sparing_rules
+import ./staircase { Width }
 import ./validity { contains }
 
 // Every width is in exactly one range, and that's the one that `range_at` finds.
@@ -54,20 +56,11 @@ pub proof fn narrowing_restores_nothing(
     after >= before
   }
 
+  shows_its_selection(table, choice, wide)
+  shows_its_selection(table, choice, narrow)
   if table.spared is some(own) {
-    (earlier, later) = (table.stage_for(wide), table.stage_for(narrow))
-    prove is_no_poorer(own.arrangements[earlier], own.arrangements[later])
-    shows_its_picks(table, choice, wide)
-    shows_its_picks(table, choice, narrow)
-  } else {
-    never_goes_back(
-      table.plan,
-      table.layout,
-      table.order,
-      choice,
-      table.stage_for(wide),
-      table.stage_for(narrow),
-    )
+    (earlier, later) = (own.position_for(wide), own.position_for(narrow))
+    prove is_no_poorer(own.picks_by_range[earlier], own.picks_by_range[later])
   }
 }
 

@@ -1,6 +1,6 @@
-// Turns the whole layout's staircase into ranges of widths.
+// Turns the widths that a table's arrangements need into its ranges.
 
-import ./staircase { Staircase, Width }
+import ./staircase { Width }
 
 // The widths from `min_width` to `max_width`, both included, which all get one arrangement. The
 // widest range has no `max_width`. The arrangement needs `needed_width`, which is `min_width`
@@ -9,24 +9,20 @@ pub data Range { min_width: Width, max_width: Width?, needed_width: Width, overf
 
 pub fn Range.has(self, width: Width) -> Bool { @min_width <= width <= (@max_width else width) }
 
-// Returns a range for each step, widest first, and then one for any widths that are too narrow for
-// the last step.
-pub fn ranges_of(stairs: Staircase) -> List<Range> {
+// Returns a range for each width that an arrangement needs, and then one for any widths that are
+// too narrow for the last.
+pub fn ranges_of(widths: [Width]) -> List<Range> {
+  proved require only_get_narrower(widths)
   claim is_tiling(result)
-  claim are_ranges_of(result, stairs)
+  claim are_ranges_of(result, widths)
 
   var ranges = List<Range>()
-  for at, step in stairs.steps {
-    max_width: Width? = if at == 0 { none } else { stairs.steps[at - 1].width - 1 }
-    ranges.push(Range {
-      min_width: step.width,
-      max_width,
-      needed_width: step.width,
-      overflows: false,
-    })
+  for at, width in widths {
+    max_width: Width? = if at == 0 { none } else { widths[at - 1] - 1 }
+    ranges.push(Range { min_width: width, max_width, needed_width: width, overflows: false })
   }
 
-  least = stairs.last().width
+  least = widths[widths.size - 1]
   if least > 0 {
     ranges.push(Range { min_width: 0, max_width: least - 1, needed_width: least, overflows: true })
   }
@@ -34,11 +30,20 @@ pub fn ranges_of(stairs: Staircase) -> List<Range> {
   ranges
 }
 
-pub spec fn are_ranges_of(ranges: [Range], stairs: Staircase) -> Bool {
-  ranges.size == stairs.steps.size + (if stairs.last().width > 0 { 1 } else { 0 })
+// There's at least one, and each is less than all before it.
+pub spec fn only_get_narrower(widths: [Width]) -> Bool {
+  widths.size > 0 and every later in 0..widths.size {
+    every earlier in 0..later { widths[earlier] > widths[later] }
+  }
+}
+
+// Each of the widths begins a range, and one more range overflows unless the last of them is 0.
+pub spec fn are_ranges_of(ranges: [Range], widths: [Width]) -> Bool {
+  widths.size > 0
+    and ranges.size == widths.size + (if widths[widths.size - 1] > 0 { 1 } else { 0 })
     and every at, range in ranges {
-      range.overflows == (at == stairs.steps.size)
-        and range.needed_width == stairs.steps[min(at, stairs.steps.size - 1)].width
+      range.overflows == (at == widths.size)
+        and range.needed_width == widths[min(at, widths.size - 1)]
         and range.min_width == if range.overflows { 0 } else { range.needed_width }
     }
 }

@@ -3,34 +3,14 @@
 import ./arrangement {
   Arrangement, is_complete, is_on_screen, pick_in, setters_of, shows_child, width_of,
 }
+import ./breakpoints { Table }
 import ./component { Component, Content }
+import ./lookups { Selection }
 import ./meaning { is_best_pick, is_plan_of, shown_width, widths_at }
+import ./picking { are_picks_for, pick_for, width_with }
 import ./plan { Plan }
-import ./staircase { Stage }
+import ./staircase { Stage, Width }
 import ./validity { contains, has_clear_names, node_count, offers }
-
-// At a stage, a choice of this name is on screen, and has picked the alternative named `form`.
-pub spec fn shows(plan: Plan, stage: Stage, name: Text, form: Text) -> Bool {
-  picks(plan, stage, name, form) or any at, child in plan.children {
-    (plan.kind is not :choice(_, _) or plan.stairs.at(stage).pick == at)
-      and shows(child, stage, name, form)
-  }
-}
-
-// The same, of the plan's own root.
-pub spec fn picks(plan: Plan, stage: Stage, name: Text, form: Text) -> Bool {
-  plan.kind is :choice(own, alternative_names)
-    and own == name
-    and alternative_names.get(plan.stairs.at(stage).pick) == form
-}
-
-pub spec fn has_picks_of(shown: Arrangement, plan: Plan, stage: Stage) -> Bool {
-  every name: Text {
-    every form: Text {
-      if shows(plan, stage, name, form) { shown.get(name) == form }
-    }
-  }
-}
 
 // Copies of a choice are planned apart, and still pick alike at every stage.
 pub proof fn copies_agree(
@@ -72,82 +52,6 @@ pub proof fn copies_agree(
   }
 }
 
-// Whatever is shown was picked by the plan of some choice in the layout.
-pub proof fn shown_by_a_part(
-  plan: Plan,
-  component: Component,
-  order: [Text],
-  stage: Stage,
-  name: Text,
-  form: Text,
-) {
-  require is_plan_of(plan, component, order), shows(plan, stage, name, form)
-  claim any part: Component {
-    contains(component, part) and any own: Plan {
-      is_plan_of(own, part, order) and picks(own, stage, name, form)
-    }
-  }
-
-  if not picks(plan, stage, name, form) {
-    at = plan.children.find_where(child => shows(child, stage, name, form)) else return
-    shown_by_a_part(plan.children[at], component.children[at], order, stage, name, form)
-  }
-}
-
-// A name never stands for two alternatives at once.
-pub proof fn one_form_for_a_name(
-  plan: Plan,
-  layout: Component,
-  order: [Text],
-  stage: Stage,
-  name: Text,
-  form: Text,
-  other_form: Text,
-) {
-  require is_plan_of(plan, layout, order), has_clear_names(layout), stage <= order.size
-  require shows(plan, stage, name, form), shows(plan, stage, name, other_form)
-  claim form == other_form
-
-  shown_by_a_part(plan, layout, order, stage, name, form)
-  shown_by_a_part(plan, layout, order, stage, name, other_form)
-  all_copies_agree(order, stage)
-}
-
-// What a choice shows at a later stage is no richer, whichever of its copies are on screen.
-pub proof fn never_goes_back(
-  plan: Plan,
-  layout: Component,
-  order: [Text],
-  choice: Component,
-  stage: Stage,
-  later: Stage,
-) {
-  require is_plan_of(plan, layout, order),
-    has_clear_names(layout),
-    contains(layout, choice),
-    stage <= later <= order.size
-  claim if choice.kind is :choice(name, forms) {
-    every before, form in forms {
-      every after, later_form in forms {
-        if shows(plan, stage, name, form) and shows(plan, later, name, later_form) {
-          before <= after
-        }
-      }
-    }
-  }
-
-  :choice(name, forms) = choice.kind else return
-  all_copies_agree(order, stage)
-  prove every before, form in forms {
-    every after, later_form in forms {
-      if shows(plan, stage, name, form) and shows(plan, later, name, later_form) { before <= after }
-    }
-  } by {
-    shown_by_a_part(plan, layout, order, stage, name, form)
-    shown_by_a_part(plan, layout, order, later, name, later_form)
-  }
-}
-
 pub proof fn all_copies_agree(order: [Text], stage: Stage) {
   require stage <= order.size
   claim every part: Component {
@@ -162,70 +66,6 @@ pub proof fn all_copies_agree(order: [Text], stage: Stage) {
     }
   } by {
     copies_agree(one, other, part, order, stage)
-  }
-}
-
-// An arrangement that has a plan's picks draws what the plan shows: it has the same choices on
-// screen, and the same width.
-pub proof fn draws_the_plan(
-  shown: Arrangement,
-  plan: Plan,
-  component: Component,
-  order: [Text],
-  stage: Stage,
-) {
-  require is_plan_of(plan, component, order), stage <= order.size
-  require has_picks_of(shown, plan, stage), has_clear_names(component)
-  claim is_complete(component, shown)
-  claim width_of(component, shown) == shown_width(plan, stage)
-  claim every name: Text {
-    is_on_screen(component, shown, name) == any form: Text { shows(plan, stage, name, form) }
-  }
-
-  same_children(shown, plan, component, order, stage)
-  prove every at, child in component.children {
-    if shows_child(component, shown, at) {
-      is_complete(child, shown)
-        and width_of(child, shown) == shown_width(plan.children[at], stage)
-        and every name: Text {
-          is_on_screen(child, shown, name)
-            == any form: Text { shows(plan.children[at], stage, name, form) }
-        }
-    }
-  } by {
-    draws_the_plan(shown, plan.children[at], child, order, stage)
-  }
-
-  if component.kind is :choice(name, alternative_names) {
-    prove shows(plan, stage, name, alternative_names[plan.stairs.at(stage).pick])
-  } else {
-    prove component.children.map(child => width_of(child, shown))
-      == plan.children.map(child => shown_width(child, stage))
-  }
-}
-
-// It goes into the same children as the plan does, and has their picks too.
-proof fn same_children(
-  shown: Arrangement,
-  plan: Plan,
-  component: Component,
-  order: [Text],
-  stage: Stage,
-) {
-  require is_plan_of(plan, component, order), stage <= order.size
-  require has_picks_of(shown, plan, stage), has_clear_names(component)
-  claim if component.kind is :choice(_, _) {
-    pick_in(shown, component) == plan.stairs.at(stage).pick
-  }
-
-  claim every at, child in component.children {
-    if shows_child(component, shown, at) {
-      has_picks_of(shown, plan.children[at], stage) and has_clear_names(child)
-    }
-  }
-
-  if component.kind is :choice(name, alternative_names) {
-    prove shows(plan, stage, name, alternative_names[plan.stairs.at(stage).pick])
   }
 }
 
@@ -255,18 +95,18 @@ pub proof fn same_setters(
   stage: Stage,
 ) {
   require is_plan_of(plan, component, order), stage <= order.size
-  require has_picks_of(shown, plan, stage), has_clear_names(component)
+  require lists_all_shown(shown, plan, :planned(stage)), has_clear_names(component)
   claim setters_of(component, shown) == setters_at(plan, stage)
 
-  draws_the_plan(shown, plan, component, order, stage)
-  same_children(shown, plan, component, order, stage)
+  draws_the_selection(shown, :planned(stage), plan, component, order)
+  same_children(shown, :planned(stage), plan, component, order)
   prove every at, child in component.children {
     if shows_child(component, shown, at) {
       setters_of(child, shown) == setters_at(plan.children[at], stage)
         and width_of(child, shown) == plan.children[at].stairs.at(stage).width
     }
   } by {
-    draws_the_plan(shown, plan.children[at], child, order, stage)
+    draws_the_selection(shown, :planned(stage), plan.children[at], child, order)
     same_setters(shown, plan.children[at], child, order, stage)
   }
 }
@@ -285,5 +125,248 @@ pub proof fn same_offers(plan: Plan, component: Component, order: [Text], name: 
     plan_offers(child, name, form) == offers(component.children[at], name, form)
   } by {
     same_offers(child, component.children[at], order, name, form)
+  }
+}
+
+// The position of the alternative that a selection gives the choice with this plan.
+pub spec fn selected_pick(selection: Selection, plan: Plan) -> Int {
+  :choice(name, _) = plan.kind else return -1
+  match selection {
+    :planned(stage) => plan.stairs.at(stage).pick
+    :spared(own, picks) => pick_for(own.choices, picks, name)
+  }
+}
+
+// The width that a component, which has this plan, needs with a selection.
+pub spec fn selected_width(selection: Selection, plan: Plan, component: Component) -> Int {
+  match selection {
+    :planned(stage) => shown_width(plan, stage)
+    :spared(own, picks) => width_with(component, own.choices, picks)
+  }
+}
+
+// Every choice in the plan, on screen or not, picks one of its own alternatives.
+pub spec fn has_every_pick(selection: Selection, plan: Plan) -> Bool {
+  (plan.kind is not :choice(_, _) or 0 <= selected_pick(selection, plan) < plan.children.size)
+    and every child in plan.children { has_every_pick(selection, child) }
+}
+
+// The plan and the selection are both for this component and order, whose names are clear.
+pub spec fn is_selection_for(
+  selection: Selection,
+  plan: Plan,
+  component: Component,
+  order: [Text],
+) -> Bool {
+  is_plan_of(plan, component, order) and has_clear_names(component) and match selection {
+    :planned(stage) => stage <= order.size
+    :spared(own, picks) => are_picks_for(component, own.choices, picks)
+  }
+}
+
+// A choice of this name is on screen, and has picked the alternative named `form`.
+pub spec fn shows(plan: Plan, selection: Selection, name: Text, form: Text) -> Bool {
+  picks_form(plan, selection, name, form) or any at, child in plan.children {
+    (plan.kind is not :choice(_, _) or selected_pick(selection, plan) == at)
+      and shows(child, selection, name, form)
+  }
+}
+
+// The same, of the plan's own root.
+pub spec fn picks_form(plan: Plan, selection: Selection, name: Text, form: Text) -> Bool {
+  plan.kind is :choice(own, forms)
+    and own == name
+    and forms.get(selected_pick(selection, plan)) == form
+}
+
+// The arrangement lists all that the selection shows.
+pub spec fn lists_all_shown(shown: Arrangement, plan: Plan, selection: Selection) -> Bool {
+  every name: Text {
+    every form: Text {
+      if shows(plan, selection, name, form) { shown.get(name) == form }
+    }
+  }
+}
+
+pub proof fn every_pick_exists(
+  selection: Selection,
+  plan: Plan,
+  component: Component,
+  order: [Text],
+) {
+  require is_selection_for(selection, plan, component, order)
+  claim has_every_pick(selection, plan)
+
+  prove every at, child in plan.children { has_every_pick(selection, child) } by {
+    every_pick_exists(selection, child, component.children[at], order)
+  }
+}
+
+// Whatever is shown was picked by the plan of some choice in the layout.
+pub proof fn shown_by_a_part(
+  selection: Selection,
+  plan: Plan,
+  component: Component,
+  order: [Text],
+  name: Text,
+  form: Text,
+) {
+  require is_plan_of(plan, component, order), shows(plan, selection, name, form)
+  claim any part: Component {
+    contains(component, part) and any own: Plan {
+      is_plan_of(own, part, order) and picks_form(own, selection, name, form)
+    }
+  }
+
+  if not picks_form(plan, selection, name, form) {
+    at = plan.children.find_where(child => shows(child, selection, name, form)) else return
+    shown_by_a_part(selection, plan.children[at], component.children[at], order, name, form)
+  }
+}
+
+// A name never stands for two alternatives at once.
+pub proof fn one_form_for_a_name(
+  selection: Selection,
+  plan: Plan,
+  layout: Component,
+  order: [Text],
+  name: Text,
+  form: Text,
+  other_form: Text,
+) {
+  require is_selection_for(selection, plan, layout, order)
+  require shows(plan, selection, name, form), shows(plan, selection, name, other_form)
+  claim form == other_form
+
+  shown_by_a_part(selection, plan, layout, order, name, form)
+  shown_by_a_part(selection, plan, layout, order, name, other_form)
+  if selection is :planned(stage) { all_copies_agree(order, stage) }
+}
+
+// A choice that's shown has the position that's selected for it, whichever copies are on screen.
+pub proof fn shown_as_selected(
+  selection: Selection,
+  plan: Plan,
+  layout: Component,
+  order: [Text],
+  choice: Component,
+  form: Text,
+) {
+  require is_selection_for(selection, plan, layout, order), contains(layout, choice)
+  claim if choice.kind is :choice(name, forms) and shows(plan, selection, name, form) {
+    (any own: Plan { is_plan_of(own, choice, order) }) and every own: Plan {
+      if is_plan_of(own, choice, order) { forms.find(form) == selected_pick(selection, own) }
+    }
+  }
+
+  :choice(name, _) = choice.kind else return
+  if not shows(plan, selection, name, form) { return }
+  shown_by_a_part(selection, plan, layout, order, name, form)
+  if selection is :planned(stage) { all_copies_agree(order, stage) }
+}
+
+// An arrangement that lists all that a selection shows draws just that: it has the same choices on
+// screen, and the same width.
+pub proof fn draws_the_selection(
+  shown: Arrangement,
+  selection: Selection,
+  plan: Plan,
+  component: Component,
+  order: [Text],
+) {
+  require is_selection_for(selection, plan, component, order)
+  require lists_all_shown(shown, plan, selection)
+  claim is_complete(component, shown)
+  claim width_of(component, shown) == selected_width(selection, plan, component)
+
+  same_children(shown, selection, plan, component, order)
+  prove every at, child in component.children {
+    if shows_child(component, shown, at) {
+      is_complete(child, shown)
+        and width_of(child, shown) == selected_width(selection, plan.children[at], child)
+    }
+  } by {
+    draws_the_selection(shown, selection, plan.children[at], child, order)
+  }
+
+  if component.kind is not :choice(_, _) and selection is :planned(stage) {
+    prove component.children.map(child => width_of(child, shown))
+      == plan.children.map(child => shown_width(child, stage))
+  }
+}
+
+pub proof fn same_on_screen(
+  shown: Arrangement,
+  selection: Selection,
+  plan: Plan,
+  component: Component,
+  order: [Text],
+  name: Text,
+) {
+  require is_selection_for(selection, plan, component, order)
+  require lists_all_shown(shown, plan, selection)
+  claim is_on_screen(component, shown, name)
+    == (shown.get(name) is some(form) and shows(plan, selection, name, form))
+
+  same_children(shown, selection, plan, component, order)
+  prove every at, child in component.children {
+    if shows_child(component, shown, at) {
+      is_on_screen(child, shown, name)
+        == (shown.get(name) is some(form) and shows(plan.children[at], selection, name, form))
+    }
+  } by {
+    same_on_screen(shown, selection, plan.children[at], child, order, name)
+  }
+}
+
+// It goes into the same children as the selection does, and lists all that they show too.
+pub proof fn same_children(
+  shown: Arrangement,
+  selection: Selection,
+  plan: Plan,
+  component: Component,
+  order: [Text],
+) {
+  require is_selection_for(selection, plan, component, order)
+  require lists_all_shown(shown, plan, selection)
+  claim if component.kind is :choice(_, _) {
+    pick_in(shown, component) == selected_pick(selection, plan)
+  }
+
+  claim every at, child in component.children {
+    if shows_child(component, shown, at) {
+      lists_all_shown(shown, plan.children[at], selection)
+        and is_selection_for(selection, plan.children[at], child, order)
+    }
+  }
+
+  if component.kind is :choice(name, forms) {
+    prove shows(plan, selection, name, forms[selected_pick(selection, plan)])
+  }
+}
+
+// What a caller is told that a choice shows is what's selected for it.
+pub proof fn shows_its_selection(table: Table, choice: Component, width: Width) {
+  require contains(table.layout, choice)
+  claim if pick_in(table.alternatives_at(width), choice) is some(pick) {
+    (any own: Plan { is_plan_of(own, choice, table.order) }) and every own: Plan {
+      if is_plan_of(own, choice, table.order) {
+        pick == selected_pick(table.selection_at(width), own)
+      }
+    }
+  }
+
+  :choice(name, forms) = choice.kind else return
+  selection = table.selection_at(width)
+  prove every form: Text {
+    if shows(table.plan, selection, name, form) {
+      (any own: Plan { is_plan_of(own, choice, table.order) }) and every own: Plan {
+        if is_plan_of(own, choice, table.order) {
+          forms.find(form) == selected_pick(selection, own)
+        }
+      }
+    }
+  } by {
+    shown_as_selected(selection, table.plan, table.layout, table.order, choice, form)
   }
 }

@@ -1,52 +1,50 @@
 // Works out a sparing table's arrangements, by taking back from the ordinary table's each
 // concession that isn't in the way.
 
-import ./arrangement { Arrangement, is_complete, is_on_screen, setters_of, width_of }
-import ./choices { Choices, Picks, add_alternatives, choices_of, number_of, ordinary_picks }
-import ./component { Component, Content }
-import ./drawing {
-  draws_the_picks, gauge_is_exact, has_picks, measures, one_pick_for_a_name, same_on_screen,
-}
+import ./choices { Choices, Picks, choices_of, number_of, ordinary_picks }
+import ./component { Component }
 import ./gauge { Gauge, is_gauge_of }
 import ./meaning { is_plan_of }
 import ./picking {
-  are_choices_of, are_picks_for, have_plain_widths, is_no_poorer, needs_every_change,
-  narrower_picks_fit, no_picks_are_narrower, ordinary_width, picks_at_stage, richer_picks_exist,
-  shows_with, width_with,
+  are_choices_of, are_picks_for, have_plain_widths, is_no_poorer, narrower_picks_fit,
+  needs_every_change, no_picks_are_narrower, ordinary_width, picks_at_stage, richer_picks_exist,
+  width_with,
 }
 import ./plan { Plan }
 import ./preference {
   a_failed_try_keeps_course, is_on_course, ordinary_picks_are_on_course, taking_back_keeps_course,
 }
+import ./ranges { only_get_narrower }
 import ./routes { Route, reach_every_copy, routes_to }
-import ./staircase { Stage, Staircase, Step, Width }
+import ./staircase { Stage, Width }
 import ./validity { has_choice, has_clear_names, is_valid }
 
 // The arrangements of a sparing table, widest first.
 pub type Sparing {
   pub readonly layout: Component,
   pub readonly choices: Choices,
-  pub readonly arrangements: List<Picks>,
 
-  // Has a step for each arrangement, whose stage is that arrangement's position.
-  pub readonly stairs: Staircase,
+  // The picks of each range that fits, and the width that they need.
+  pub readonly picks_by_range: List<Picks>,
+  pub readonly widths: List<Width>,
 
   // The order's entries, for the claims alone.
   pub readonly concessions: ProofOnly<List<Concession>>,
 }
   claim has_clear_names(@layout)
-  claim are_steps_of(@stairs, @layout, @choices, @arrangements)
-  claim only_get_poorer(@arrangements)
-  claim every at in 1..@arrangements.size {
+  claim only_get_narrower(@widths)
+  claim are_widths_of(@widths, @layout, @choices, @picks_by_range)
+  claim only_get_poorer(@picks_by_range)
+  claim every at in 1..@picks_by_range.size {
     needs_every_change(
       @layout,
       @choices,
-      @arrangements[at - 1],
-      @arrangements[at],
-      @stairs.steps[at - 1].width - 1,
+      @picks_by_range[at - 1],
+      @picks_by_range[at],
+      @widths[at - 1] - 1,
     )
   }
-  claim keeps_course(@layout, @choices, @concessions, @arrangements, @stairs)
+  claim keeps_course(@layout, @choices, @concessions, @picks_by_range, @widths)
 
 // An entry of the order. It gives up the alternative at position `given_up` of a numbered choice.
 pub data Concession { choice: Size, given_up: Size }
@@ -60,33 +58,33 @@ pub fn Sparing.new(layout: Component, order: [Text], plan: Plan) -> Sparing {
   concessions = concessions_of(order, choices)
   routes = choices.keys().map(name => routes_to(layout, name))
   proof ordinary_width(plan, layout, order, choices, 0)
-  var arrangements: List<Picks> = [ordinary_picks(choices, 0)]
-  var stairs = Staircase.new(plan.width_at(0))
-  while stairs.last().width > plan.stairs.last().width {
-    decreases stairs.last().width
-    invariant stairs.last().pick == 0 and stairs.steps[0].width == plan.width_at(0)
-    invariant stairs.last().width >= plan.stairs.last().width
-    invariant are_steps_of(stairs, layout, choices, arrangements)
-    invariant only_get_poorer(arrangements)
-    invariant keeps_course(layout, choices, concessions, arrangements, stairs)
-    invariant keeps_up_with(plan, choices, stairs, arrangements)
-    invariant every at in 1..arrangements.size {
+  var picks_by_range: List<Picks> = [ordinary_picks(choices, 0)]
+  var widths: List<Width> = [plan.width_at(0)]
+  while widths[widths.size - 1] > plan.stairs.last().width {
+    decreases widths[widths.size - 1]
+    invariant only_get_narrower(widths) and widths[0] == plan.width_at(0)
+    invariant widths[widths.size - 1] >= plan.stairs.last().width
+    invariant are_widths_of(widths, layout, choices, picks_by_range)
+    invariant only_get_poorer(picks_by_range)
+    invariant keeps_course(layout, choices, concessions, picks_by_range, widths)
+    invariant keeps_up_with(plan, choices, widths, picks_by_range)
+    invariant every at in 1..picks_by_range.size {
       needs_every_change(
         layout,
         choices,
-        arrangements[at - 1],
-        arrangements[at],
-        stairs.steps[at - 1].width - 1,
+        picks_by_range[at - 1],
+        picks_by_range[at],
+        widths[at - 1] - 1,
       )
     }
 
-    top = stairs.last().width - 1
-    above = arrangements[arrangements.size - 1]
+    top = widths[widths.size - 1] - 1
+    above = picks_by_range[picks_by_range.size - 1]
     stage = plan.stairs.for_width(top).stage
     var picks = ordinary_picks(choices, stage)
     prove stage <= order.size
     proof ordinary_width(plan, layout, order, choices, stage)
-    spec stage_above = top_stage(plan, stairs, arrangements.size - 1)
+    spec stage_above = top_stage(plan, widths, picks_by_range.size - 1)
     prove is_no_poorer(above, picks_at_stage(choices, stage_above))
     proof ordinary_gets_poorer(choices, stage_above, stage)
     proof turns_have_come(layout, order, choices, stage)
@@ -94,11 +92,11 @@ pub fn Sparing.new(layout: Component, order: [Text], plan: Plan) -> Sparing {
     proof ordinary_picks_are_on_course(layout, order, choices, concessions, above, top, stage)
     width = take_back(layout, choices, routes, concessions, above, top, edit picks)
     proof no_picks_are_narrower(layout, choices, picks)
-    stairs.descend(Step { stage: arrangements.size, width })
-    arrangements.push(picks)
+    widths.push(width)
+    picks_by_range.push(picks)
   }
 
-  Sparing { layout, choices, arrangements, stairs, concessions: proof_only(concessions) }
+  Sparing { layout, choices, picks_by_range, widths, concessions: proof_only(concessions) }
 }
 
 fn concessions_of(order: [Text], choices: Choices) -> List<Concession> {
@@ -208,66 +206,25 @@ fn take_back(
   gauge.width
 }
 
-// Maps the name of each choice that an arrangement puts on screen to that of its alternative, in
-// reading order.
-pub fn Sparing.alternatives_in(self, stage: Stage) -> Map<Text, Text> {
-  proved require stage < @arrangements.size
-  claim is_complete(@layout, result)
-  claim every name: Text { result.has(name) == is_on_screen(@layout, result, name) }
-  claim width_of(@layout, result) == @stairs.steps[stage].width
-  claim every name: Text {
-    every form: Text {
-      (result.get(name) == form) == shows_with(@layout, @choices, @arrangements[stage], name, form)
-    }
-  }
+// Returns the position of the first picks that fit in a width, or of the last if none do.
+pub fn Sparing.position_for(self, width: Width) -> Size {
+  claim result < @widths.size
+  claim @widths[result] <= width or result == @widths.size - 1
+  claim every earlier in 0..result { @widths[earlier] > width }
 
-  picks = @arrangements[stage]
-  var shown = Map<Text, Text>()
-  add_alternatives(@layout, @choices, picks, edit shown)
-  prove every name: Text {
-    every form: Text {
-      if shows_with(@layout, @choices, picks, name, form) { shown.get(name) == form }
-    }
-  } by {
-    one_pick_for_a_name(@layout, @choices, picks, name, form, shown[name])
-  }
-
-  prove every name: Text { shown.has(name) == is_on_screen(@layout, shown, name) } by {
-    same_on_screen(shown, @layout, @choices, picks, name)
-  }
-
-  proof draws_the_picks(shown, @layout, @choices, picks)
-  shown
+  min(@widths.partition_point(needed => needed > width), @widths.size - 1)
 }
 
-// Returns the content that sets an arrangement's width, in reading order.
-pub fn Sparing.responsible_in(self, stage: Stage) -> List<Content> {
-  proved require stage < @arrangements.size
-  claim result == setters_of(@layout, @alternatives_in(stage))
-
-  gauge = Gauge.new(@layout, @choices, @arrangements[stage])
-  prove every shown: Arrangement {
-    if has_picks(shown, @layout, @choices, @arrangements[stage]) { measures(gauge, @layout, shown) }
-  } by {
-    gauge_is_exact(gauge, shown, @layout, @choices, @arrangements[stage])
-  }
-
-  var found = List<Content>()
-  gauge.add_responsible(@layout, edit found)
-  found
-}
-
-// There's a step for each arrangement, with the width that it needs.
-pub spec fn are_steps_of(
-  stairs: Staircase,
+// Each range's picks exist, and need just its width.
+pub spec fn are_widths_of(
+  widths: [Width],
   layout: Component,
   choices: Choices,
-  arrangements: [Picks],
+  picks_by_range: [Picks],
 ) -> Bool {
-  stairs.steps.size == arrangements.size and every at, step in stairs.steps {
-    step.stage == at
-      and are_picks_for(layout, choices, arrangements[at])
-      and step.width == width_with(layout, choices, arrangements[at])
+  widths.size == picks_by_range.size and every at, width in widths {
+    are_picks_for(layout, choices, picks_by_range[at])
+      and width == width_with(layout, choices, picks_by_range[at])
   }
 }
 
@@ -285,18 +242,18 @@ pub spec fn keeps_course(
   layout: Component,
   choices: Choices,
   concessions: [Concession],
-  arrangements: [Picks],
-  stairs: Staircase,
+  picks_by_range: [Picks],
+  widths: [Width],
 ) -> Bool {
-  stairs.steps.size == arrangements.size and every at in 1..arrangements.size {
-    top = stairs.steps[at - 1].width - 1
-    is_on_course(layout, choices, concessions, arrangements[at - 1], arrangements[at], top, 0)
+  widths.size == picks_by_range.size and every at in 1..picks_by_range.size {
+    top = widths[at - 1] - 1
+    is_on_course(layout, choices, concessions, picks_by_range[at - 1], picks_by_range[at], top, 0)
   }
 }
 
-pub spec fn only_get_poorer(arrangements: [Picks]) -> Bool {
-  every later in 0..arrangements.size {
-    every earlier in 0..later { is_no_poorer(arrangements[earlier], arrangements[later]) }
+pub spec fn only_get_poorer(picks_by_range: [Picks]) -> Bool {
+  every later in 0..picks_by_range.size {
+    every earlier in 0..later { is_no_poorer(picks_by_range[earlier], picks_by_range[later]) }
   }
 }
 
@@ -306,27 +263,27 @@ pub spec fn is_sparing_of(own: Sparing, plan: Plan, layout: Component, order: [T
     and are_choices_of(own.choices, layout, order)
     and (every name, _ in own.choices { has_choice(layout, name) })
     and are_concessions_of(own.concessions, order, own.choices)
-    and own.stairs.steps[0].width == plan.width_at(0)
-    and own.stairs.last().width == plan.stairs.last().width
-    and keeps_up_with(plan, own.choices, own.stairs, own.arrangements)
+    and own.widths[0] == plan.width_at(0)
+    and own.widths[own.widths.size - 1] == plan.stairs.last().width
+    and keeps_up_with(plan, own.choices, own.widths, own.picks_by_range)
 }
 
 // Each arrangement is no poorer than the ordinary one at its top width.
 pub spec fn keeps_up_with(
   plan: Plan,
   choices: Choices,
-  stairs: Staircase,
-  arrangements: [Picks],
+  widths: [Width],
+  picks_by_range: [Picks],
 ) -> Bool {
-  stairs.steps.size == arrangements.size and every at, picks in arrangements {
-    is_no_poorer(picks, picks_at_stage(choices, top_stage(plan, stairs, at)))
+  widths.size == picks_by_range.size and every at, picks in picks_by_range {
+    is_no_poorer(picks, picks_at_stage(choices, top_stage(plan, widths, at)))
   }
 }
 
 // The ordinary plan's stage at the top width of a sparing range. The first range has no top width.
-pub spec fn top_stage(plan: Plan, stairs: Staircase, at: Int) -> Stage {
-  if 0 < at <= stairs.steps.size and stairs.steps[at - 1].width > 0 {
-    plan.stairs.for_width(stairs.steps[at - 1].width - 1).stage
+pub spec fn top_stage(plan: Plan, widths: [Width], at: Int) -> Stage {
+  if 0 < at <= widths.size and widths[at - 1] > 0 {
+    plan.stairs.for_width(widths[at - 1] - 1).stage
   } else {
     0
   }

@@ -2,26 +2,24 @@
 // given.
 
 import ./arrangement { Arrangement, pick_in, width_of }
-import ./breakpoints { Table, Width }
+import ./breakpoints { Table }
 import ./component { Component }
-import ./drawing { draws_all_the_picks, shown_as_picked }
+import ./drawing { draws_all_the_picks }
 import ./meaning { is_plan_of }
-import ./picking {
-  is_no_poorer, is_planned_as, needs_every_change, pick_for, picks_at_stage, planned_in_turn,
-  shows_with,
-}
+import ./picking { is_no_poorer, needs_every_change, pick_for, picks_at_stage, planned_in_turn }
 import ./plan { Plan }
 import ./preference { is_on_course, no_rival_is_preferred }
 import ./ranking { all_are_shown, is_flat, prefers }
-import ./reading { all_copies_agree, copies_agree, shown_by_a_part, shows }
+import ./reading { all_copies_agree, copies_agree, shows_its_selection }
 import ./sparing { ordinary_gets_poorer, top_stage }
+import ./staircase { Width }
 import ./validity { contains }
 
 // The position of the alternative that a sparing table gives a choice at a width, on screen or not.
 pub spec fn sparing_pick(table: Table, choice: Component, width: Width) -> Int {
   :choice(name, _) = choice.kind else return -1
   own = table.spared else return -1
-  pick_for(own.choices, own.arrangements[table.stage_for(width)], name)
+  pick_for(own.choices, own.picks_by_range[own.position_for(width)], name)
 }
 
 // That's the alternative that it shows, if the choice is on screen.
@@ -31,16 +29,7 @@ pub proof fn shows_its_picks(table: Table, choice: Component, width: Width) {
     pick == sparing_pick(table, choice, width)
   }
 
-  :choice(name, forms) = choice.kind else return
-  own = table.spared else return
-  picks = own.arrangements[table.stage_for(width)]
-  prove every form: Text {
-    if shows_with(table.layout, own.choices, picks, name, form) {
-      forms.find(form) == pick_for(own.choices, picks, name)
-    }
-  } by {
-    shown_as_picked(table.layout, own.choices, picks, choice, name, form)
-  }
+  shows_its_selection(table, choice, width)
 }
 
 // Every change is needed. If one choice were put back to what it had one unit wider, or to an
@@ -66,10 +55,10 @@ pub proof fn every_change_is_needed(
   own = table.spared else return
   richer = pick_in(put_back, choice) else return
   number = own.choices.position(name) else return
-  stage = table.stage_for(top)
-  prove stage == table.stage_for(top + 1) + 1 and own.stairs.steps[stage - 1].width == top + 1
-  picks = own.arrangements[stage]
-  prove needs_every_change(table.layout, own.choices, own.arrangements[stage - 1], picks, top)
+  at = own.position_for(top)
+  prove at == own.position_for(top + 1) + 1 and own.widths[at - 1] == top + 1
+  picks = own.picks_by_range[at]
+  prove needs_every_change(table.layout, own.choices, own.picks_by_range[at - 1], picks, top)
   draws_all_the_picks(put_back, table.layout, own.choices, picks.with_item_at(number, richer))
 }
 
@@ -100,15 +89,9 @@ pub proof fn sparing_shows_nothing_poorer(
     kept <= usual
   }
 
-  :choice(name, forms) = choice.kind else return
-  stage = ordinary.stage_for(width)
   shows_its_picks(sparing, choice, width)
+  shows_its_selection(ordinary, choice, width)
   sparing_picks_nothing_poorer(sparing, ordinary, choice, width)
-  prove every usual, form in forms {
-    if shows(ordinary.plan, stage, name, form) { sparing_pick(sparing, choice, width) <= usual }
-  } by {
-    shown_by_a_part(ordinary.plan, ordinary.layout, ordinary.order, stage, name, form)
-  }
 }
 
 // That holds of the ordinary plan's pick for a choice that's off screen too. So nothing is given up
@@ -138,9 +121,9 @@ pub proof fn sparing_picks_nothing_poorer(
   copies_agree(sparing.plan, ordinary.plan, ordinary.layout, ordinary.order, stage)
   prove own_stage <= stage
 
-  at = sparing.stage_for(width)
-  at_top = top_stage(sparing.plan, own.stairs, at)
-  prove is_no_poorer(own.arrangements[at], picks_at_stage(own.choices, at_top))
+  at = own.position_for(width)
+  at_top = top_stage(sparing.plan, own.widths, at)
+  prove is_no_poorer(own.picks_by_range[at], picks_at_stage(own.choices, at_top))
   ordinary_gets_poorer(own.choices, at_top, stage)
   planned_in_turn(choice, ordinary.order, own.choices[name].stairs, stage)
   all_copies_agree(ordinary.order, stage)
@@ -168,9 +151,9 @@ pub proof fn the_order_gets_its_way(
   claim not prefers(table.layout, table.order, rival, shown)
 
   own = table.spared else return
-  stage = table.stage_for(top)
-  prove stage == table.stage_for(top + 1) + 1 and own.stairs.steps[stage - 1].width == top + 1
-  (above, picks) = (own.arrangements[stage - 1], own.arrangements[stage])
+  at = own.position_for(top)
+  prove at == own.position_for(top + 1) + 1 and own.widths[at - 1] == top + 1
+  (above, picks) = (own.picks_by_range[at - 1], own.picks_by_range[at])
   prove is_on_course(table.layout, own.choices, own.concessions, above, picks, top, 0)
   shows_all_its_picks(table, top, shown)
   shows_all_its_picks(table, top + 1, wider)
