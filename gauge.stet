@@ -63,10 +63,9 @@ pub fn Gauge.set_pick(
   if @number == choice { @pick = pick }
 
   // A row or a stack can nearly always follow a child without going over its other children, of
-  // which a long page has thousands. A choice needs no such shortcut, since it reads just one
-  // child.
-  is_choice = component.kind is :choice(_, _)
-  var shortcut_failed = false
+  // which a long page has thousands. A choice has no use for that shortcut, since measuring it
+  // reads just one child.
+  var uses_shortcut = component.kind is not :choice(_, _)
   proof widths_add_up(component, @children, choices, picks)
   for done, route in routes {
     invariant every at, child in @children {
@@ -77,9 +76,7 @@ pub fn Gauge.set_pick(
       }
     }
 
-    invariant is_choice
-      or shortcut_failed
-      or is_width_of(@width, component.kind, widths_of(@children))
+    invariant if uses_shortcut { is_width_of(@width, component.kind, widths_of(@children)) }
 
     spec widths = widths_of(@children)
     before = @children[route.at].width
@@ -92,13 +89,13 @@ pub fn Gauge.set_pick(
       picks,
     )
     after = @children[route.at].width
-    if is_choice or shortcut_failed { continue }
+    if not uses_shortcut { continue }
 
     proof resizing_adds_up(component.kind, @width, widths, route.at, after)
     if resized(component.kind, @width, before, after) is some(width) {
       @width = width
     } else {
-      shortcut_failed = true
+      uses_shortcut = false
     }
   }
 
@@ -112,26 +109,24 @@ pub fn Gauge.set_pick(
   }
 
   proof widths_add_up(component, @children, choices, changed)
-  if is_choice or shortcut_failed { @width = width_from(component.kind, @children, @pick) }
+  if not uses_shortcut { @width = width_from(component.kind, @children, @pick) }
 }
 
 // Returns the new width of a row or a stack, when one of its children goes from `before` to
 // `after`. Returns none if it takes the other children to tell.
 fn resized(kind: Kind, width: Width, before: Width, after: Width) -> Width? {
-  match kind {
-    :row(gap) => {
-      // The largest Int may stand for any greater width, so there's no true total to subtract from.
-      // Adding is safe, since the row stays at the largest Int either way.
-      if after < before and width == Int.max_value() { return none }
+  if kind is :row(gap) {
+    // The largest Int may stand for any greater width, so there's no true total to subtract from.
+    // Adding is safe, since the row stays at the largest Int either way.
+    if after < before and width == Int.max_value() { return none }
 
-      total = with_gap(width, gap) - with_gap(before, gap) + with_gap(after, gap)
-      Int((total - gap).clamp(0, Int.max_value()))
-    }
-
-    // A stack is as wide as its widest child. If that one narrows, any other may now be the widest.
-    :stack => if after < before and before == width { none } else { max(width, after) }
-    :content(_) | :choice(_, _) => none
+    total = with_gap(width, gap) - with_gap(before, gap) + with_gap(after, gap)
+    return Int((total - gap).clamp(0, Int.max_value()))
   }
+
+  // Otherwise it's a stack, which is as wide as its widest child. If that one narrows, any of the
+  // others may now be the widest.
+  if after < before and before == width { none } else { max(width, after) }
 }
 
 // A child with no width isn't there, so it gets no gap.

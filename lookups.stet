@@ -27,7 +27,10 @@ pub fn Selection.add_alternatives(self, plan: Plan, edit shown: Map<Text, Text>)
 
   match plan.kind {
     :content(_) | :row(_) | :stack => {
-      for child in plan.children { @add_alternatives(child, edit shown) }
+      for child in plan.children {
+        // Most children are content, and testing for that here is quicker than a call.
+        if child.kind is not :content(_) { @add_alternatives(child, edit shown) }
+      }
     }
     :choice(name, alternative_names) => {
       pick = match self {
