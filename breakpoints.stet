@@ -5,8 +5,6 @@ pub module
 
 import ./arrangement { is_complete, is_on_screen, setters_of, width_of }
 import ./component as tree
-import ./drawing { gauge_is_exact, measures }
-import ./gauge { Gauge }
 import ./lookups { Selection }
 import ./meaning { is_plan_of }
 import ./names
@@ -14,8 +12,8 @@ import ./plan { Plan }
 import ./problem
 import ./ranges as spans
 import ./reading {
-  draws_the_selection, every_pick_exists, is_selection_for, lists_all_shown, one_form_for_a_name,
-  plan_offers, same_offers, same_on_screen, same_setters, selected_width, setters_at, shows,
+  draws_the_selection, every_pick_exists, is_selection_for, one_form_for_a_name, plan_offers,
+  same_offers, same_on_screen, selected_width, shows,
 }
 import ./sparing { Sparing, is_sparing_of }
 import ./staircase { Stage }
@@ -223,33 +221,7 @@ pub fn Table.responsible_at(self, width: Width) -> List<Content> {
   claim never panics except ["deep recursion"]
   claim result == setters_of(@layout, @alternatives_at(width))
 
-  var found = List<Content>()
-  selection = @selection_at(width)
-  match selection {
-    :planned(stage) => {
-      prove every shown: Map<Text, Text> {
-        if lists_all_shown(shown, @plan, selection) {
-          setters_of(@layout, shown) == setters_at(@plan, stage)
-        }
-      } by {
-        same_setters(shown, @plan, @layout, @order, stage)
-      }
-
-      @plan.add_responsible(stage, edit found)
-    }
-    :spared(own, picks) => {
-      gauge = Gauge.new(own.layout, own.choices, picks)
-      prove every shown: Map<Text, Text> {
-        if lists_all_shown(shown, @plan, selection) { measures(gauge, @layout, shown) }
-      } by {
-        gauge_is_exact(gauge, shown, selection, @plan, @layout, @order)
-      }
-
-      gauge.add_responsible(own.layout, edit found)
-    }
-  }
-
-  found
+  @selection_at(width).responsible(@plan, @layout, @order)
 }
 
 // Returns each alternative that no width shows, as the name of its choice and then its own name.

@@ -1,9 +1,9 @@
 // Links a sparing table's picks to the arrangement that a caller reads out of it, as reading.stet
 // does for a plan. None of this runs.
 
-import ./arrangement { Arrangement, pick_in, shows_child, width_of }
+import ./arrangement { Arrangement, pick_in, setters_of, shows_child, width_of }
 import ./choices { Choices }
-import ./component { Component }
+import ./component { Component, Content }
 import ./gauge { Gauge, is_gauge_of }
 import ./lookups { Selection }
 import ./picking { pick_for, width_with }
@@ -67,4 +67,9 @@ pub proof fn gauge_is_exact(
   } by {
     gauge_is_exact(gauge.children[at], shown, selection, plan.children[at], child, order)
   }
+}
+
+// What a child of a stack adds to the content that sets the stack's width.
+pub spec fn setters_if_widest(child: Component, stack: Component, shown: Arrangement) -> [Content] {
+  if width_of(child, shown) == width_of(stack, shown) { setters_of(child, shown) } else { [] }
 }

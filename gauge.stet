@@ -1,9 +1,7 @@
 // Measures a layout for any picks, and not just for those that the order leads to.
 
-import ./arrangement { Arrangement, setters_of, width_of }
 import ./choices { Choices, Picks, number_of }
-import ./component { Component, Content, Kind }
-import ./drawing { measures }
+import ./component { Component, Kind }
 import ./meaning { largest, side_by_side }
 import ./picking { are_picks_for, pick_for, width_with }
 import ./routes { Route, reach_every_copy }
@@ -166,51 +164,6 @@ fn stack_width(children: [Gauge]) -> Width {
   for child in children { widest = max(widest, child.width) }
 
   widest
-}
-
-// Adds the content that sets the component's width, in reading order.
-pub fn Gauge.add_responsible(self, component: Component, edit found: List<Content>) {
-  proved require has_shape_of(self, component)
-  claim every shown: Arrangement {
-    if measures(self, component, shown) { found == old found + setters_of(component, shown) }
-  }
-
-  if @width == 0 { return }
-
-  match component.kind {
-    :content(content) => found.push(content)
-    :row(_) => {
-      for at, child in component.children {
-        invariant every shown: Arrangement {
-          if measures(self, component, shown) {
-            found == old found + component.children[..at].flat_map(done => setters_of(done, shown))
-          }
-        }
-
-        @children[at].add_responsible(child, edit found)
-      }
-    }
-    :stack => {
-      for at, child in component.children {
-        invariant every shown: Arrangement {
-          if measures(self, component, shown) {
-            found
-              == old found
-                + component.children[..at].flat_map(
-                  done => if width_of(done, shown) == width_of(component, shown) {
-                    setters_of(done, shown)
-                  } else {
-                    []
-                  }
-                )
-          }
-        }
-
-        if @children[at].width == @width { @children[at].add_responsible(child, edit found) }
-      }
-    }
-    :choice(_, _) => @children[@pick].add_responsible(component.children[@pick], edit found)
-  }
 }
 
 pub spec fn has_shape_of(gauge: Gauge, component: Component) -> Bool {

@@ -5,12 +5,7 @@ import ./tests/parts { forms, label }
 
 test "picks that the order never leads to can be measured" {
   (layout, choices) = page()
-  gauge = Gauge.new(layout, choices, [1, 0, 0])
-  expect gauge.width == 160
-
-  var found = List<Content>()
-  gauge.add_responsible(layout, edit found)
-  expect found.map(cause => cause.name) == ["logo", "long link", "long banner"]
+  expect Gauge.new(layout, choices, [1, 0, 0]).width == 160
 }
 
 test "changing a pick gives what measuring afresh does" {

@@ -1,12 +1,12 @@
 // Works out each component's staircase from those of its children, from the leaves upward.
 
-import ./component { Component, Content, Kind, suits }
+import ./component { Component, Kind, suits }
 import ./meaning {
   is_best_pick, is_dead_end, is_plan_of, keeps_to_order, largest, least_width, richest_width,
   shown_width, side_by_side, smallest, takes_its_turns, widths_at,
 }
 import ./problem { Miscount, Problem }
-import ./reading { plan_offers, setters_at }
+import ./reading { plan_offers }
 import ./staircase { Stage, Staircase, Step, Width }
 import ./validity { can_be_planned, contains, is_at_fault }
 
@@ -271,27 +271,6 @@ fn first_narrowest(alternatives: [Plan], first: Size, last: Size, stage: Stage) 
   }
 
   best
-}
-
-// Adds the content that sets this component's width at a stage, in reading order.
-pub fn Plan.add_responsible(self, stage: Stage, edit found: List<Content>) {
-  claim found == old found + setters_at(self, stage)
-
-  step = @stairs.at(stage)
-  if step.width == 0 { return }
-
-  match @kind {
-    :content(content) => found.push(content)
-    :row(_) => {
-      for child in @children { child.add_responsible(stage, edit found) }
-    }
-    :stack => {
-      for child in @children {
-        if child.width_at(stage) == step.width { child.add_responsible(stage, edit found) }
-      }
-    }
-    :choice(_, _) => @children[step.pick].add_responsible(stage, edit found)
-  }
 }
 
 // Records the name of every alternative beside that of its choice, in reading order.

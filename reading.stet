@@ -109,6 +109,46 @@ pub proof fn same_setters(
     draws_the_selection(shown, :planned(stage), plan.children[at], child, order)
     same_setters(shown, plan.children[at], child, order, stage)
   }
+
+  if component.kind is not :choice(_, _) {
+    setters_line_up(shown, plan, component, stage, plan.children.size)
+  }
+}
+
+// If the children agree one by one, then so do the first `count` of them together.
+proof fn setters_line_up(
+  shown: Arrangement,
+  plan: Plan,
+  component: Component,
+  stage: Stage,
+  count: Int,
+) {
+  require 0 <= count <= plan.children.size == component.children.size
+  require width_of(component, shown) == plan.stairs.at(stage).width
+  require every at, child in component.children {
+    setters_of(child, shown) == setters_at(plan.children[at], stage)
+      and width_of(child, shown) == plan.children[at].stairs.at(stage).width
+  }
+
+  decreases count
+  claim component.children[..count].flat_map(child => setters_of(child, shown))
+    == plan.children[..count].flat_map(child => setters_at(child, stage))
+  claim component.children[..count].flat_map(
+    child => if width_of(child, shown) == width_of(component, shown) {
+      setters_of(child, shown)
+    } else {
+      []
+    }
+  )
+    == plan.children[..count].flat_map(
+      child => if child.stairs.at(stage).width == plan.stairs.at(stage).width {
+        setters_at(child, stage)
+      } else {
+        []
+      }
+    )
+
+  if count > 0 { setters_line_up(shown, plan, component, stage, count - 1) }
 }
 
 // What `offers` says of a component, said of a plan.
@@ -243,28 +283,6 @@ pub proof fn one_form_for_a_name(
   if selection is :planned(stage) { all_copies_agree(order, stage) }
 }
 
-// A choice that's shown has the position that's selected for it, whichever copies are on screen.
-pub proof fn shown_as_selected(
-  selection: Selection,
-  plan: Plan,
-  layout: Component,
-  order: [Text],
-  choice: Component,
-  form: Text,
-) {
-  require is_selection_for(selection, plan, layout, order), contains(layout, choice)
-  claim if choice.kind is :choice(name, forms) and shows(plan, selection, name, form) {
-    (any own: Plan { is_plan_of(own, choice, order) }) and every own: Plan {
-      if is_plan_of(own, choice, order) { forms.find(form) == selected_pick(selection, own) }
-    }
-  }
-
-  :choice(name, _) = choice.kind else return
-  if not shows(plan, selection, name, form) { return }
-  shown_by_a_part(selection, plan, layout, order, name, form)
-  if selection is :planned(stage) { all_copies_agree(order, stage) }
-}
-
 // An arrangement that lists all that a selection shows draws just that: it has the same choices on
 // screen, and the same width.
 pub proof fn draws_the_selection(
@@ -345,28 +363,47 @@ pub proof fn same_children(
   }
 }
 
-// What a caller is told that a choice shows is what's selected for it.
+// The selection gives a choice this pick, whichever plan of that choice it's asked about.
+pub spec fn is_selected(selection: Selection, choice: Component, order: [Text], pick: Int) -> Bool {
+  (any own: Plan { is_plan_of(own, choice, order) }) and every own: Plan {
+    if is_plan_of(own, choice, order) { selected_pick(selection, own) == pick }
+  }
+}
+
+// A choice that's shown has the position that's selected for it, whichever copies are on screen.
+proof fn shown_as_selected(
+  shown: Arrangement,
+  selection: Selection,
+  plan: Plan,
+  layout: Component,
+  order: [Text],
+  choice: Component,
+) {
+  require is_selection_for(selection, plan, layout, order), contains(layout, choice)
+  require every name, form in shown { shows(plan, selection, name, form) }
+  claim if pick_in(shown, choice) is some(pick) { is_selected(selection, choice, order, pick) }
+
+  :choice(name, _) = choice.kind else return
+  form = shown.get(name) else return
+  shown_by_a_part(selection, plan, layout, order, name, form)
+  if selection is :planned(stage) { all_copies_agree(order, stage) }
+}
+
+// So that's true of what a table tells its caller.
 pub proof fn shows_its_selection(table: Table, choice: Component, width: Width) {
   require contains(table.layout, choice)
-  claim if pick_in(table.alternatives_at(width), choice) is some(pick) {
-    (any own: Plan { is_plan_of(own, choice, table.order) }) and every own: Plan {
-      if is_plan_of(own, choice, table.order) {
-        pick == selected_pick(table.selection_at(width), own)
-      }
-    }
+
+  spec selection = table.selection_at(width)
+  claim if table.alternatives_at(width) returns shown and pick_in(shown, choice) is some(pick) {
+    is_selected(selection, choice, table.order, pick)
   }
 
-  :choice(name, forms) = choice.kind else return
-  selection = table.selection_at(width)
-  prove every form: Text {
-    if shows(table.plan, selection, name, form) {
-      (any own: Plan { is_plan_of(own, choice, table.order) }) and every own: Plan {
-        if is_plan_of(own, choice, table.order) {
-          forms.find(form) == selected_pick(selection, own)
-        }
-      }
-    }
-  } by {
-    shown_as_selected(selection, table.plan, table.layout, table.order, choice, form)
-  }
+  shown_as_selected(
+    table.alternatives_at(width),
+    selection,
+    table.plan,
+    table.layout,
+    table.order,
+    choice,
+  )
 }
