@@ -3,6 +3,7 @@
 import ./choices { Choices, Picks, number_of }
 import ./component { Component, Kind }
 import ./meaning { largest, side_by_side }
+import ./measure { row_width, stack_width }
 import ./picking { are_picks_for, pick_for, width_with }
 import ./routes { Route, reach_every_copy }
 import ./staircase { Width }
@@ -137,33 +138,10 @@ fn width_from(kind: Kind, children: [Gauge], pick: Size) -> Width {
 
   match kind {
     :content(content) => content.min_width
-    :row(gap) => row_width(children, gap)
-    :stack => stack_width(children)
+    :row(gap) => row_width(children, gap, child => child.width) else Int.max_value()
+    :stack => stack_width(children, child => child.width)
     :choice(_, _) => children[pick].width
   }
-}
-
-fn row_width(children: [Gauge], gap: Width) -> Width {
-  claim result == min(side_by_side(widths_of(children), gap), Int.max_value())
-
-  var total: i128 = 0
-  for at, child in children {
-    invariant total
-      == widths_of(children)[..at].sum(width => if width > 0 { width + gap } else { 0 })
-
-    total += with_gap(child.width, gap)
-  }
-
-  Int((total - gap).clamp(0, Int.max_value()))
-}
-
-fn stack_width(children: [Gauge]) -> Width {
-  claim result == largest(widths_of(children))
-
-  var widest: Width = 0
-  for child in children { widest = max(widest, child.width) }
-
-  widest
 }
 
 pub spec fn has_shape_of(gauge: Gauge, component: Component) -> Bool {

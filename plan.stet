@@ -5,6 +5,7 @@ import ./meaning {
   is_best_pick, is_dead_end, is_plan_of, keeps_to_order, largest, least_width, richest_width,
   shown_width, side_by_side, smallest, takes_its_turns, widths_at,
 }
+import ./measure { row_width, stack_width }
 import ./problem { Miscount, Problem }
 import ./reading { plan_offers }
 import ./staircase { Stage, Staircase, Step, Width }
@@ -94,7 +95,7 @@ fn row_stairs(children: [Plan], gap: Width, last_stage: Stage) -> Staircase {
     }
   }
 
-  var stairs = Staircase.new(row_width(children, gap, 0))
+  var stairs = Staircase.new(row_width_at(children, gap, 0))
   for stage in 1..last_stage + 1 {
     invariant stairs.last().stage < stage and stairs.last().pick == 0
     invariant every done in 0..stage {
@@ -103,32 +104,17 @@ fn row_stairs(children: [Plan], gap: Width, last_stage: Stage) -> Staircase {
 
     proof never_widens(children, gap, 0, stage)
     proof never_widens(children, gap, stage - 1, stage)
-    stairs.descend(Step { stage, width: row_width(children, gap, stage) })
+    stairs.descend(Step { stage, width: row_width_at(children, gap, stage) })
   }
 
   stairs
 }
 
-// A child with no width isn't there, so it gets no gap.
-fn row_width(children: [Plan], gap: Width, stage: Stage) -> Width {
+fn row_width_at(children: [Plan], gap: Width, stage: Stage) -> Width {
   spec exact = side_by_side(widths_at(children, stage), gap)
   claim if exact > Int.max_value() { fails :too_wide } else { succeeds and result == exact }
 
-  var total: Width = 0
-  for at, child in children {
-    spec widths = widths_at(children, stage)
-
-    invariant total == side_by_side(widths[..at], gap)
-
-    // A row is at least as wide as its first few children, so if they overflow, it does.
-    proof start_is_no_wider(widths, gap, at + 1)
-    width = child.width_at(stage)
-    if width == 0 { continue }
-    start = total.checked_add(if total == 0 { 0 } else { gap }) else fail Problem.too_wide
-    total = start.checked_add(width) else fail Problem.too_wide
-  }
-
-  total
+  row_width(children, gap, child => child.width_at(stage)) else fail Problem.too_wide
 }
 
 fn stack_stairs(children: [Plan], last_stage: Stage) -> Staircase {
@@ -137,24 +123,15 @@ fn stack_stairs(children: [Plan], last_stage: Stage) -> Staircase {
     result.at(stage).width == largest(widths_at(children, stage))
   }
 
-  var stairs = Staircase.new(stack_width(children, 0))
+  var stairs = Staircase.new(stack_width(children, child => child.width_at(0)))
   for stage in 1..last_stage + 1 {
     invariant stairs.last().stage < stage and stairs.last().pick == 0
 
     proof never_widens(children, 0, stage - 1, stage)
-    stairs.descend(Step { stage, width: stack_width(children, stage) })
+    stairs.descend(Step { stage, width: stack_width(children, child => child.width_at(stage)) })
   }
 
   stairs
-}
-
-fn stack_width(children: [Plan], stage: Stage) -> Width {
-  claim result == largest(widths_at(children, stage))
-
-  var widest: Width = 0
-  for child in children { widest = max(widest, child.width_at(stage)) }
-
-  widest
 }
 
 fn choice_stairs(name: Str, alternatives: [Plan], order: [Text]) -> Staircase {
@@ -297,9 +274,4 @@ proof fn never_widens(children: [Plan], gap: Width, earlier: Stage, later: Stage
   claim side_by_side(widths_at(children, later), gap)
     <= side_by_side(widths_at(children, earlier), gap)
   claim largest(widths_at(children, later)) <= largest(widths_at(children, earlier))
-}
-
-proof fn start_is_no_wider(widths: [Int], gap: Width, count: Int) {
-  require 0 <= count <= widths.size
-  claim side_by_side(widths[..count], gap) <= side_by_side(widths, gap)
 }
