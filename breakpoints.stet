@@ -3,21 +3,24 @@
 
 pub module
 
-import ./arrangement { is_complete, is_on_screen, setters_of, width_of }
 import ./component as tree
+import ./lemmas/what_is_shown {
+  draws_the_selection, every_pick_exists, one_form_for_a_name, same_offers, same_on_screen,
+}
 import ./lookups { Selection }
-import ./meaning { is_plan_of }
 import ./names
 import ./plan { Plan }
 import ./problem
 import ./ranges as spans
-import ./reading {
-  draws_the_selection, every_pick_exists, is_selection_for, one_form_for_a_name, plan_offers,
-  same_offers, same_on_screen, selected_width, shows,
-}
-import ./sparing { Sparing, is_sparing_of }
-import ./staircase { Stage }
-import ./validity { has_clear_names, has_problem, is_valid, offers }
+import ./sparing { Sparing }
+import ./staircase
+import ./terms/arrangements { is_complete, is_on_screen, setters_of, width_of }
+import ./terms/layouts { offers }
+import ./terms/plans { is_plan_of, plan_offers }
+import ./terms/selections { is_selection_for, selected_width, shows, shows_at }
+import ./terms/taking_back { is_sparing_of }
+import ./terms/tiling { are_ranges_of, is_tiling }
+import ./terms/validity { has_clear_names, has_problem, is_valid }
 
 pub type Width = staircase.Width
 pub type Component = tree.Component
@@ -86,8 +89,8 @@ pub type Table {
   internal readonly layout: ProofOnly<Component>,
   internal readonly order: ProofOnly<List<Text>>,
 }
-  claim spans.is_tiling(@ranges)
-  claim spans.are_ranges_of(
+  claim is_tiling(@ranges)
+  claim are_ranges_of(
     @ranges,
     if @spared is some(own) { own.widths } else { @plan.stairs.steps.map(step => step.width) },
   )
@@ -190,7 +193,9 @@ pub fn Table.alternatives_at(self, width: Width) -> Map<Text, Text> {
 
   // It gives just what the table picks, for every copy of every choice on screen.
   claim every name: Text {
-    every form: Text { (result.get(name) == form) == @shows_at(width, name, form) }
+    every form: Text {
+      (result.get(name) == form) == shows_at(self, width, name, form)
+    }
   }
 
   selection = @selection_at(width)
@@ -233,7 +238,7 @@ pub fn Table.unused(self) -> List<(Text, Text)> {
   claim every named: (Text, Text) {
     result.has(named)
       == (offers(@layout, named.0, named.1)
-        and every width: Width { not @shows_at(width, named.0, named.1) })
+        and every width: Width { not shows_at(self, width, named.0, named.1) })
   }
 
   prove every named: (Text, Text) {
@@ -254,7 +259,8 @@ pub fn Table.unused(self) -> List<(Text, Text)> {
   @plan.add_all_alternatives(edit all)
   for at, range in @ranges {
     invariant every named: (Text, Text) {
-      used.has(named) == any done in @ranges[..at] { @shows_at(done.min_width, named.0, named.1) }
+      used.has(named)
+        == any done in @ranges[..at] { shows_at(self, done.min_width, named.0, named.1) }
     }
 
     spec before = used
@@ -283,15 +289,4 @@ internal fn Table.selection_at(self, width: Width) -> Selection {
   } else {
     :planned(@plan.stairs.for_width(width).stage)
   }
-}
-
-// At a width, a choice of this name is on screen, and has picked the alternative named `form`.
-spec fn Table.shows_at(self, width: Width, name: Text, form: Text) -> Bool {
-  shows(@plan, @selection_at(width), name, form)
-}
-
-// How far the order has to be followed for the layout to fit a width, or to be as narrow as it
-// gets.
-internal spec fn Table.stage_for(self, width: Width) -> Stage {
-  @plan.stairs.for_width(width).stage
 }

@@ -1,11 +1,12 @@
 // Numbers a layout's choices, so that a list of positions can say how to arrange it.
 
 import ./component { Component }
-import ./meaning { is_plan_of }
-import ./picking { are_choices_of, describes, is_plain, picks_at_stage }
 import ./plan { Plan }
 import ./staircase { Stage, Staircase, Width }
-import ./validity { contains, has_choice, has_clear_names, is_named }
+import ./terms/layouts { contains, has_choice, is_plain }
+import ./terms/picks { are_choices_of, is_found_in, picks_at_stage }
+import ./terms/plans { is_plan_of }
+import ./terms/validity { has_clear_names }
 
 // A choice's staircase in the ordinary plan, and the width of each alternative that's plain, which
 // means that it holds no choice.
@@ -67,12 +68,6 @@ fn add_choices(
     }
 
     add_choices(child, edit choices, component.children[at], order)
-  }
-}
-
-spec fn is_found_in(component: Component, order: [Text], name: Text, choice: Choice) -> Bool {
-  any part: Component {
-    contains(component, part) and is_named(part, name) and describes(choice, part, order)
   }
 }
 

@@ -1,6 +1,7 @@
 // The tree that describes a layout.
 
 import ./staircase { Width }
+import ./terms/layouts { suits }
 
 // Something that can't get narrower than `min_width`, such as a label or a picture.
 pub data Content { name: Text, min_width: Width }
@@ -18,13 +19,4 @@ internal fn Component.new(take kind: Kind, take children: List<Component>) -> Co
   proved require suits(kind, children.size)
 
   Component { kind, children }
-}
-
-// Content has no children, and a choice has a name for each of its own.
-pub spec fn suits(kind: Kind, child_count: Int) -> Bool {
-  match kind {
-    :content(_) => child_count == 0
-    :row(_) | :stack => true
-    :choice(_, alternative_names) => child_count == alternative_names.size
-  }
 }

@@ -2,12 +2,13 @@
 
 import ./choices { Choices, Picks, number_of }
 import ./component { Component, Kind }
-import ./meaning { largest, side_by_side }
+import ./lemmas/gauge_stays_right { is_untouched, resizing_adds_up, widths_add_up }
 import ./measure { row_width, stack_width }
-import ./picking { are_picks_for, pick_for, width_with }
-import ./routes { Route, reach_every_copy }
+import ./routes { Route }
 import ./staircase { Width }
-import ./validity { has_choice }
+import ./terms/gauges { has_shape_of, is_gauge_of, is_width_of, reach_every_copy, widths_of }
+import ./terms/layouts { has_choice }
+import ./terms/picks { are_picks_for }
 
 // How wide a component is, and each of its children, on screen or not.
 pub type Gauge {
@@ -113,7 +114,7 @@ pub fn Gauge.set_pick(
 
 // Returns the new width of a row or a stack, when one of its children goes from `before` to
 // `after`. Returns none if it takes the other children to tell.
-fn resized(kind: Kind, width: Width, before: Width, after: Width) -> Width? {
+internal fn resized(kind: Kind, width: Width, before: Width, after: Width) -> Width? {
   if kind is :row(gap) {
     // The largest Int may stand for any greater width, so there's no true total to subtract from.
     // Adding is safe, since the row stays at the largest Int either way.
@@ -142,91 +143,4 @@ fn width_from(kind: Kind, children: [Gauge], pick: Size) -> Width {
     :stack => stack_width(children, child => child.width)
     :choice(_, _) => children[pick].width
   }
-}
-
-pub spec fn has_shape_of(gauge: Gauge, component: Component) -> Bool {
-  gauge.children.size == component.children.size
-    and (component.kind is not :choice(_, _) or gauge.pick < gauge.children.size)
-    and every at, child in gauge.children { has_shape_of(child, component.children[at]) }
-}
-
-// The gauge has the component's shape, and all that it has stored is right for these picks.
-pub spec fn is_gauge_of(
-  gauge: Gauge,
-  component: Component,
-  choices: Choices,
-  picks: [Size],
-) -> Bool {
-  if component.kind is :choice(name, _) {
-    number = gauge.number else return false
-    if choices.position(name) != number { return false }
-    if gauge.pick != pick_for(choices, picks, name) { return false }
-  }
-
-  gauge.children.size == component.children.size
-    and gauge.width == min(width_with(component, choices, picks), Int.max_value())
-    and every at, child in gauge.children {
-      is_gauge_of(child, component.children[at], choices, picks)
-    }
-}
-
-spec fn widths_of(gauges: [Gauge]) -> [Int] { gauges.map(gauge => Int(gauge.width)) }
-
-// It isn't a choice, and a gauge stores this width for it when its children have those.
-spec fn is_width_of(width: Int, kind: Kind, widths: [Int]) -> Bool {
-  match kind {
-    :content(content) => widths.is_empty() and width == content.min_width
-    :row(gap) => width == min(side_by_side(widths, gap), Int.max_value())
-    :stack => width == largest(widths)
-    :choice(_, _) => false
-  }
-}
-
-proof fn resizing_adds_up(kind: Kind, width: Width, widths: [Int], at: Size, after: Width) {
-  require is_width_of(width, kind, widths), at < widths.size, 0 <= widths[at] <= Int.max_value()
-  require every own in widths { own >= 0 }
-  claim if resized(kind, width, widths[at], after) is some(own) {
-    is_width_of(own, kind, widths.with_item_at(at, after))
-  }
-}
-
-// A choice makes no difference to a component that has no copy of it.
-proof fn is_untouched(
-  gauge: Gauge,
-  component: Component,
-  choices: Choices,
-  picks: [Size],
-  choice: Size,
-  pick: Size,
-) {
-  require is_gauge_of(gauge, component, choices, picks), choice < picks.size
-  require choice < choices.size, not has_choice(component, choices.key_at(choice))
-
-  spec changed = picks.with_item_at(choice, pick)
-  claim is_gauge_of(gauge, component, choices, changed)
-  claim width_with(component, choices, changed) == width_with(component, choices, picks)
-
-  prove every at, child in component.children {
-    is_gauge_of(gauge.children[at], child, choices, changed)
-      and width_with(child, choices, changed) == width_with(child, choices, picks)
-  } by {
-    is_untouched(gauge.children[at], child, choices, picks, choice, pick)
-  }
-}
-
-// Stopping at the largest Int in each child gives the same as stopping there in their parent.
-proof fn widths_add_up(component: Component, children: [Gauge], choices: Choices, picks: [Size]) {
-  require children.size == component.children.size
-  require every at, child in children { is_gauge_of(child, component.children[at], choices, picks) }
-
-  spec width = min(width_with(component, choices, picks), Int.max_value())
-  claim if component.kind is :row(gap) {
-    min(side_by_side(widths_of(children), gap), Int.max_value()) == width
-  }
-
-  claim if component.kind is :stack { largest(widths_of(children)) == width }
-
-  exact = component.children.map(child => width_with(child, choices, picks))
-  stored = widths_of(children)
-  prove every at, own in stored { own == min(exact[at], Int.max_value()) }
 }

@@ -1,17 +1,18 @@
 // Reads an arrangement out of a plan, in the same way for both kinds of table.
 
-import ./arrangement { Arrangement, setters_of }
 import ./choices { Picks, number_of }
 import ./component { Component, Content }
-import ./drawing { gauge_is_exact, measures, setters_if_widest }
-import ./gauge { Gauge, has_shape_of }
+import ./gauge { Gauge }
+import ./lemmas/what_sets_a_width { gauge_is_exact, same_setters }
 import ./plan { Plan }
-import ./reading {
-  has_every_pick, is_selection_for, lists_all_shown, same_setters, selected_width, setters_at,
-  shows,
-}
 import ./sparing { Sparing }
 import ./staircase { Stage }
+import ./terms/arrangements { Arrangement, setters_if_widest, setters_of }
+import ./terms/gauges { has_shape_of, measures }
+import ./terms/plans { setters_at }
+import ./terms/selections {
+  has_every_pick, is_selection_for, lists_all_shown, selected_width, shows,
+}
 
 // Says which alternative each choice picks.
 pub type Selection =

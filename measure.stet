@@ -1,7 +1,8 @@
 // Measures a row or a stack from its children, for a plan and for a gauge alike.
 
-import ./meaning { largest, side_by_side }
+import ./lemmas/width_bounds { start_is_no_wider }
 import ./staircase { Width }
+import ./terms/widths { largest, side_by_side }
 
 // Returns none if the row is too wide for an Int.
 pub fn row_width<T>(children: [T], gap: Width, measure: pure fn(T) -> Width) -> Width? {
@@ -33,9 +34,4 @@ pub fn stack_width<T>(children: [T], measure: pure fn(T) -> Width) -> Width {
   for child in children { widest = max(widest, measure(child)) }
 
   widest
-}
-
-proof fn start_is_no_wider(widths: [Int], gap: Width, count: Int) {
-  require 0 <= count <= widths.size
-  claim side_by_side(widths[..count], gap) <= side_by_side(widths, gap)
 }

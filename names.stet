@@ -2,9 +2,9 @@
 
 import ./component { Component }
 import ./problem { Problem }
-import ./validity {
-  are_distinct, contains, has_choice, has_clear_names, has_problem, is_named, node_count,
-}
+import ./terms/checked_names { is_checked, is_refused }
+import ./terms/layouts { contains, has_choice, is_named, node_count }
+import ./terms/validity { has_clear_names, has_problem }
 
 pub fn check(layout: Component, order: [Text]) {
   claim succeeds == (has_clear_names(layout) and every name in order { has_choice(layout, name) })
@@ -71,22 +71,5 @@ fn add_choices(component: Component, edit choices: Map<Str, read Component>) {
     }
 
     add_choices(child, edit choices)
-  }
-}
-
-// Every choice in a component is the one that's recorded for its name, and repeats no alternative.
-spec fn is_checked(component: Component, choices: Map<Str, read Component>) -> Bool {
-  every part: Component {
-    if contains(component, part) and part.kind is :choice(name, alternative_names) {
-      choices.get(name) == part and are_distinct(alternative_names)
-    }
-  }
-}
-
-spec fn is_refused(part: Component, choices: Map<Str, read Component>, problem: Problem) -> Bool {
-  part.kind is :choice(name, alternative_names) and match problem {
-    :conflicting_choices(own) => own == name and choices.get(name) is some(known) and known != part
-    :repeated_alternative(own) => own == name and not are_distinct(alternative_names)
-    else => false
   }
 }

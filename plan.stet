@@ -1,15 +1,17 @@
 // Works out each component's staircase from those of its children, from the leaves upward.
 
-import ./component { Component, Kind, suits }
-import ./meaning {
-  is_best_pick, is_dead_end, is_plan_of, keeps_to_order, largest, least_width, richest_width,
-  shown_width, side_by_side, smallest, takes_its_turns, widths_at,
-}
+import ./component { Component, Kind }
+import ./lemmas/width_bounds { never_widens }
 import ./measure { row_width, stack_width }
 import ./problem { Miscount, Problem }
-import ./reading { plan_offers }
 import ./staircase { Stage, Staircase, Step, Width }
-import ./validity { can_be_planned, contains, is_at_fault }
+import ./terms/layouts { contains, suits }
+import ./terms/plans {
+  is_best_pick, is_dead_end, is_plan_of, keeps_to_order, plan_offers, shown_width, takes_its_turns,
+  widths_at,
+}
+import ./terms/validity { can_be_planned, is_at_fault }
+import ./terms/widths { largest, least_width, richest_width, side_by_side, smallest }
 
 // A component, with how it narrows.
 pub type Plan {
@@ -126,6 +128,7 @@ fn stack_stairs(children: [Plan], last_stage: Stage) -> Staircase {
   var stairs = Staircase.new(stack_width(children, child => child.width_at(0)))
   for stage in 1..last_stage + 1 {
     invariant stairs.last().stage < stage and stairs.last().pick == 0
+    invariant every done in 0..stage { stairs.at(done).width == largest(widths_at(children, done)) }
 
     proof never_widens(children, 0, stage - 1, stage)
     stairs.descend(Step { stage, width: stack_width(children, child => child.width_at(stage)) })
@@ -267,11 +270,4 @@ pub fn Plan.add_all_alternatives(self, edit all: Set<(Text, Text)>) {
     if @kind is :choice(name, alternative_names) { all.add((name, alternative_names[at])) }
     child.add_all_alternatives(edit all)
   }
-}
-
-proof fn never_widens(children: [Plan], gap: Width, earlier: Stage, later: Stage) {
-  require earlier <= later
-  claim side_by_side(widths_at(children, later), gap)
-    <= side_by_side(widths_at(children, earlier), gap)
-  claim largest(widths_at(children, later)) <= largest(widths_at(children, earlier))
 }

@@ -1,6 +1,7 @@
 // Turns the widths that a table's arrangements need into its ranges.
 
 import ./staircase { Width }
+import ./terms/tiling { are_ranges_of, is_tiling, only_get_narrower }
 
 // The widths from `min_width` to `max_width`, both included, which all get one arrangement. The
 // widest range has no `max_width`. The arrangement needs `needed_width`, which is `min_width`
@@ -28,35 +29,4 @@ pub fn ranges_of(widths: [Width]) -> List<Range> {
   }
 
   ranges
-}
-
-// There's at least one, and each is less than all before it.
-pub spec fn only_get_narrower(widths: [Width]) -> Bool {
-  widths.size > 0 and every later in 0..widths.size {
-    every earlier in 0..later { widths[earlier] > widths[later] }
-  }
-}
-
-// Each of the widths begins a range, and one more range overflows unless the last of them is 0.
-pub spec fn are_ranges_of(ranges: [Range], widths: [Width]) -> Bool {
-  widths.size > 0
-    and ranges.size == widths.size + (if widths[widths.size - 1] > 0 { 1 } else { 0 })
-    and every at, range in ranges {
-      range.overflows == (at == widths.size)
-        and range.needed_width == widths[min(at, widths.size - 1)]
-        and range.min_width == if range.overflows { 0 } else { range.needed_width }
-    }
-}
-
-// The ranges go down to 0 from no limit, and each ends just where the one before it begins.
-pub spec fn is_tiling(ranges: [Range]) -> Bool {
-  ranges.size > 0
-    and ranges[0].max_width is none
-    and ranges[ranges.size - 1].min_width == 0
-    and (every at in 1..ranges.size {
-      ranges[at].max_width is some(most) and most + 1 == ranges[at - 1].min_width
-    })
-    and every later in 0..ranges.size {
-      every earlier in 0..later { ranges[earlier].min_width > ranges[later].min_width }
-    }
 }

@@ -1,7 +1,7 @@
 // Finds the copies of a choice, so that a change to it can go straight to them.
 
 import ./component { Component }
-import ./validity { has_choice }
+import ./terms/gauges { reach_every_copy }
 
 // The child at position `at` is a copy of the choice, or has copies that `onward` leads to.
 pub data Route { at: Size, onward: List<Route> }
@@ -23,18 +23,4 @@ pub fn routes_to(component: Component, name: Text) -> List<Route> {
   }
 
   routes
-}
-
-// They go into each child that has a copy, and into none twice.
-pub spec fn reach_every_copy(routes: [Route], component: Component, name: Text) -> Bool {
-  routes.all_distinct(route => route.at)
-    and (every route in routes {
-      route.at < component.children.size
-        and reach_every_copy(route.onward, component.children[route.at], name)
-    })
-    and every at, child in component.children {
-      if has_choice(child, name) {
-        any route in routes { route.at == at }
-      }
-    }
 }

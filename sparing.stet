@@ -3,21 +3,26 @@
 
 import ./choices { Choices, Picks, choices_of, number_of, ordinary_picks }
 import ./component { Component }
-import ./gauge { Gauge, is_gauge_of }
-import ./meaning { is_plan_of }
-import ./picking {
-  are_choices_of, are_picks_for, have_plain_widths, is_no_poorer, narrower_picks_fit,
-  needs_every_change, no_picks_are_narrower, ordinary_width, picks_at_stage, richer_picks_exist,
-  width_with,
+import ./gauge { Gauge }
+import ./lemmas/sparing_step_1 {
+  ordinary_gets_poorer, ordinary_picks_are_on_course, ordinary_width, turns_have_come,
 }
+import ./lemmas/sparing_step_2 {
+  a_failed_try_keeps_course, richer_picks_exist, taking_back_keeps_course,
+}
+import ./lemmas/width_bounds { narrower_picks_fit, no_picks_are_narrower }
 import ./plan { Plan }
-import ./preference {
-  a_failed_try_keeps_course, is_on_course, ordinary_picks_are_on_course, taking_back_keeps_course,
+import ./routes { Route, routes_to }
+import ./staircase { Width }
+import ./terms/gauges { is_gauge_of, reach_every_copy }
+import ./terms/picks { are_picks_for, have_plain_widths, is_no_poorer, picks_at_stage, width_with }
+import ./terms/plans { is_plan_of }
+import ./terms/taking_back {
+  are_concessions_of, are_widths_of, gives_up, has_to_stay, is_on_course, is_sparing_of,
+  keeps_course, keeps_up_with, needs_every_change, only_get_poorer, top_stage,
 }
-import ./ranges { only_get_narrower }
-import ./routes { Route, reach_every_copy, routes_to }
-import ./staircase { Stage, Width }
-import ./validity { has_choice, has_clear_names, is_valid }
+import ./terms/tiling { only_get_narrower }
+import ./terms/validity { has_clear_names, is_valid }
 
 // The arrangements of a sparing table, widest first.
 pub type Sparing {
@@ -213,119 +218,4 @@ pub fn Sparing.position_for(self, width: Width) -> Size {
   claim every earlier in 0..result { @widths[earlier] > width }
 
   min(@widths.partition_point(needed => needed > width), @widths.size - 1)
-}
-
-// Each range's picks exist, and need just its width.
-pub spec fn are_widths_of(
-  widths: [Width],
-  layout: Component,
-  choices: Choices,
-  picks_by_range: [Picks],
-) -> Bool {
-  widths.size == picks_by_range.size and every at, width in widths {
-    are_picks_for(layout, choices, picks_by_range[at])
-      and width == width_with(layout, choices, picks_by_range[at])
-  }
-}
-
-// Each concession names the choice that its entry of the order does, and the alternative whose turn
-// that is.
-pub spec fn are_concessions_of(concessions: [Concession], order: [Text], choices: Choices) -> Bool {
-  concessions.size == order.size and every at, concession in concessions {
-    choices.position(order[at]) == concession.choice
-      and concession.given_up == order[..at].count(turn => turn == order[at])
-  }
-}
-
-// If no choice is inside another, each arrangement makes only concessions that are forced.
-pub spec fn keeps_course(
-  layout: Component,
-  choices: Choices,
-  concessions: [Concession],
-  picks_by_range: [Picks],
-  widths: [Width],
-) -> Bool {
-  widths.size == picks_by_range.size and every at in 1..picks_by_range.size {
-    top = widths[at - 1] - 1
-    is_on_course(layout, choices, concessions, picks_by_range[at - 1], picks_by_range[at], top, 0)
-  }
-}
-
-pub spec fn only_get_poorer(picks_by_range: [Picks]) -> Bool {
-  every later in 0..picks_by_range.size {
-    every earlier in 0..later { is_no_poorer(picks_by_range[earlier], picks_by_range[later]) }
-  }
-}
-
-// It spans the same widths as the ordinary plan, and is never poorer.
-pub spec fn is_sparing_of(own: Sparing, plan: Plan, layout: Component, order: [Text]) -> Bool {
-  own.layout == layout
-    and are_choices_of(own.choices, layout, order)
-    and (every name, _ in own.choices { has_choice(layout, name) })
-    and are_concessions_of(own.concessions, order, own.choices)
-    and own.widths[0] == plan.width_at(0)
-    and own.widths[own.widths.size - 1] == plan.stairs.last().width
-    and keeps_up_with(plan, own.choices, own.widths, own.picks_by_range)
-}
-
-// Each arrangement is no poorer than the ordinary one at its top width.
-pub spec fn keeps_up_with(
-  plan: Plan,
-  choices: Choices,
-  widths: [Width],
-  picks_by_range: [Picks],
-) -> Bool {
-  widths.size == picks_by_range.size and every at, picks in picks_by_range {
-    is_no_poorer(picks, picks_at_stage(choices, top_stage(plan, widths, at)))
-  }
-}
-
-// The ordinary plan's stage at the top width of a sparing range. The first range has no top width.
-pub spec fn top_stage(plan: Plan, widths: [Width], at: Int) -> Stage {
-  if 0 < at <= widths.size and widths[at - 1] > 0 {
-    plan.stairs.for_width(widths[at - 1] - 1).stage
-  } else {
-    0
-  }
-}
-
-spec fn gives_up(concessions: [Concession], number: Int, position: Int) -> Bool {
-  any concession in concessions {
-    concession.choice == number and concession.given_up == position
-  }
-}
-
-// There's nothing to take back, or else the layout wouldn't fit.
-spec fn has_to_stay(
-  concession: Concession,
-  layout: Component,
-  choices: Choices,
-  above: [Size],
-  picks: [Size],
-  top: Int,
-) -> Bool {
-  Concession { choice, given_up } = concession
-  if choice < above.size and choice < picks.size and above[choice] <= given_up < picks[choice] {
-    width_with(layout, choices, picks.with_item_at(choice, given_up)) > top
-  } else {
-    true
-  }
-}
-
-pub proof fn ordinary_gets_poorer(choices: Choices, stage: Stage, later: Stage) {
-  require stage <= later
-  claim is_no_poorer(picks_at_stage(choices, stage), picks_at_stage(choices, later))
-}
-
-// The order has an entry for each alternative that the ordinary table has given up.
-proof fn turns_have_come(layout: Component, order: [Text], choices: Choices, stage: Stage) {
-  require are_choices_of(choices, layout, order), stage <= order.size
-  require every name, _ in choices { has_choice(layout, name) }
-  claim every entry in choices.entry_list() {
-    entry.value.stairs.at(stage).pick <= order.count(turn => turn == entry.key)
-  }
-
-  prove every name, choice in choices {
-    choice.stairs.at(stage).pick <= order[..stage].count(turn => turn == name)
-  }
 }

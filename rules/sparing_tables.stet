@@ -1,66 +1,21 @@
 // The rules in NOTES.md that are about sparing tables alone, as they hold for what a caller is
 // given.
 
-import ./arrangement { Arrangement, pick_in, width_of }
-import ./breakpoints { Table }
-import ./component { Component }
-import ./drawing { draws_all_the_picks }
-import ./meaning { is_plan_of }
-import ./picking { is_no_poorer, needs_every_change, pick_for, picks_at_stage, planned_in_turn }
-import ./plan { Plan }
-import ./preference { is_on_course, no_rival_is_preferred }
-import ./ranking { all_are_shown, is_flat, prefers }
-import ./reading { all_copies_agree, copies_agree, shows_its_selection }
-import ./sparing { ordinary_gets_poorer, top_stage }
-import ./staircase { Width }
-import ./validity { contains }
-
-// The position of the alternative that a sparing table gives a choice at a width, on screen or not.
-pub spec fn sparing_pick(table: Table, choice: Component, width: Width) -> Int {
-  :choice(name, _) = choice.kind else return -1
-  own = table.spared else return -1
-  pick_for(own.choices, own.picks_by_range[own.position_for(width)], name)
-}
-
-// That's the alternative that it shows, if the choice is on screen.
-pub proof fn shows_its_picks(table: Table, choice: Component, width: Width) {
-  require table.spared is not none, contains(table.layout, choice)
-  claim if pick_in(table.alternatives_at(width), choice) is some(pick) {
-    pick == sparing_pick(table, choice, width)
-  }
-
-  shows_its_selection(table, choice, width)
-}
-
-// Every change is needed. If one choice were put back to what it had one unit wider, or to an
-// alternative in between, and the others stayed as they are, the layout wouldn't fit.
-pub proof fn every_change_is_needed(
-  table: Table,
-  top: Width,
-  choice: Component,
-  put_back: Arrangement,
-) {
-  require table.spared is not none, contains(table.layout, choice), top < Int.max_value()
-  require pick_in(put_back, choice) is some(richer)
-    and sparing_pick(table, choice, top + 1) <= richer < sparing_pick(table, choice, top)
-  require every other: Component {
-    if contains(table.layout, other) and other.kind is :choice(_, _) and other != choice {
-      pick_in(put_back, other) == sparing_pick(table, other, top)
-    }
-  }
-
-  claim width_of(table.layout, put_back) > top
-
-  :choice(name, _) = choice.kind else return
-  own = table.spared else return
-  richer = pick_in(put_back, choice) else return
-  number = own.choices.position(name) else return
-  at = own.position_for(top)
-  prove at == own.position_for(top + 1) + 1 and own.widths[at - 1] == top + 1
-  picks = own.picks_by_range[at]
-  prove needs_every_change(table.layout, own.choices, own.picks_by_range[at - 1], picks, top)
-  draws_all_the_picks(put_back, table.layout, own.choices, picks.with_item_at(number, richer))
-}
+import ../breakpoints { Table }
+import ../component { Component }
+import ../lemmas/copies_agree { all_copies_agree, copies_agree }
+import ../lemmas/forced_is_preferred { no_rival_is_preferred, shows_all_its_picks }
+import ../lemmas/sparing_step_1 { ordinary_gets_poorer, planned_in_turn }
+import ../lemmas/what_is_shown { draws_all_the_picks, shows_its_selection }
+import ../plan { Plan }
+import ../staircase { Width }
+import ../terms/arrangements { Arrangement, pick_in, width_of }
+import ../terms/layouts { contains, is_flat }
+import ../terms/picks { is_no_poorer, picks_at_stage }
+import ../terms/plans { is_plan_of, stage_for }
+import ../terms/preference { prefers }
+import ../terms/selections { sparing_pick }
+import ../terms/taking_back { is_on_course, needs_every_change, top_stage }
 
 spec fn are_both_kinds(sparing: Table, ordinary: Table) -> Bool {
   sparing.spared is not none
@@ -104,7 +59,7 @@ pub proof fn sparing_picks_nothing_poorer(
 ) {
   require are_both_kinds(sparing, ordinary), contains(sparing.layout, choice)
 
-  spec stage = ordinary.stage_for(width)
+  spec stage = stage_for(ordinary.plan, width)
   claim every usual: Plan {
     if is_plan_of(usual, choice, ordinary.order) {
       sparing_pick(sparing, choice, width) <= usual.stairs.at(stage).pick
@@ -127,6 +82,46 @@ pub proof fn sparing_picks_nothing_poorer(
   ordinary_gets_poorer(own.choices, at_top, stage)
   planned_in_turn(choice, ordinary.order, own.choices[name].stairs, stage)
   all_copies_agree(ordinary.order, stage)
+}
+
+// That's the alternative that it shows, if the choice is on screen.
+pub proof fn shows_its_picks(table: Table, choice: Component, width: Width) {
+  require table.spared is not none, contains(table.layout, choice)
+  claim if pick_in(table.alternatives_at(width), choice) is some(pick) {
+    pick == sparing_pick(table, choice, width)
+  }
+
+  shows_its_selection(table, choice, width)
+}
+
+// Every change is needed. If one choice were put back to what it had one unit wider, or to an
+// alternative in between, and the others stayed as they are, the layout wouldn't fit.
+pub proof fn every_change_is_needed(
+  table: Table,
+  top: Width,
+  choice: Component,
+  put_back: Arrangement,
+) {
+  require table.spared is not none, contains(table.layout, choice), top < Int.max_value()
+  require pick_in(put_back, choice) is some(richer)
+    and sparing_pick(table, choice, top + 1) <= richer < sparing_pick(table, choice, top)
+  require every other: Component {
+    if contains(table.layout, other) and other.kind is :choice(_, _) and other != choice {
+      pick_in(put_back, other) == sparing_pick(table, other, top)
+    }
+  }
+
+  claim width_of(table.layout, put_back) > top
+
+  :choice(name, _) = choice.kind else return
+  own = table.spared else return
+  richer = pick_in(put_back, choice) else return
+  number = own.choices.position(name) else return
+  at = own.position_for(top)
+  prove at == own.position_for(top + 1) + 1 and own.widths[at - 1] == top + 1
+  picks = own.picks_by_range[at]
+  prove needs_every_change(table.layout, own.choices, own.picks_by_range[at - 1], picks, top)
+  draws_all_the_picks(put_back, table.layout, own.choices, picks.with_item_at(number, richer))
 }
 
 // Where no choice is inside another, a range below the first shows what my order prefers. It
@@ -160,16 +155,4 @@ pub proof fn the_order_gets_its_way(
   no_rival_is_preferred(
     table.layout, table.order, own.choices, own.concessions, above, picks, top, shown, rival,
   )
-}
-
-proof fn shows_all_its_picks(table: Table, width: Width, shown: Arrangement) {
-  require table.spared is not none, is_flat(table.layout), shown == table.alternatives_at(width)
-  claim every choice: Component {
-    if contains(table.layout, choice) and choice.kind is :choice(_, _) {
-      pick_in(shown, choice) == sparing_pick(table, choice, width)
-    }
-  } by {
-    all_are_shown(table.alternatives_at(width), table.layout, choice)
-    shows_its_picks(table, choice, width)
-  }
 }

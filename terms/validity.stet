@@ -1,8 +1,9 @@
-// Says which layouts have a table, for the claims to use. None of this runs.
+// Says which layouts have a table, and what it means to have each problem.
 
-import ./component { Component }
-import ./meaning { richest_width }
-import ./problem { Miscount, Problem }
+import ../component { Component }
+import ../problem { Miscount, Problem }
+import ./layouts { contains, has_choice, is_named }
+import ./widths { richest_width }
 
 // Each name means one thing, the order fits the choices, and every width fits in an Int.
 pub spec fn is_valid(layout: Component, order: [Text]) -> Bool {
@@ -65,29 +66,4 @@ pub spec fn is_at_fault(part: Component, order: [Text], problem: Problem) -> Boo
   }
 }
 
-// `part` is the whole, or is anywhere inside it, whether on screen or not.
-pub spec fn contains(whole: Component, part: Component) -> Bool {
-  whole == part or any child in whole.children { contains(child, part) }
-}
-
-pub spec fn has_choice(layout: Component, name: Str) -> Bool {
-  any part: Component { contains(layout, part) and is_named(part, name) }
-}
-
-// Some choice of this name, on screen or not, has an alternative named `form`.
-pub spec fn offers(component: Component, name: Text, form: Text) -> Bool {
-  (component.kind is :choice(own, forms) and own == name and forms.has(form))
-    or any child in component.children { offers(child, name, form) }
-}
-
-pub spec fn is_named(part: Component, name: Str) -> Bool {
-  part.kind is :choice(own, _) and own == name
-}
-
 pub spec fn are_distinct(names: [Text]) -> Bool { names.all_distinct(name => name) }
-
-pub spec fn node_count(component: Component) -> Int {
-  claim result > 0
-
-  1 + component.children.sum(child => node_count(child))
-}

@@ -1,8 +1,8 @@
-// Says what an arrangement means to the caller who draws it, for the claims to use. It's all in
-// terms of the layout and of names, and knows nothing of plans or stages. None of this runs.
+// Says what an arrangement means to the caller who draws it. It's all in terms of the layout and of
+// names, and knows nothing of plans or stages.
 
-import ./component { Component, Content }
-import ./meaning { largest, side_by_side }
+import ../component { Component, Content }
+import ./widths { largest, side_by_side }
 
 // The name of the alternative that each choice shows, by the choice's name.
 pub type Arrangement = Map<Text, Text>
@@ -64,5 +64,22 @@ pub spec fn setters_of(component: Component, shown: Arrangement) -> [Content] {
     } else {
       []
     }
+  }
+}
+
+// What a child of a stack adds to the content that sets the stack's width.
+pub spec fn setters_if_widest(child: Component, stack: Component, shown: Arrangement) -> [Content] {
+  if width_of(child, shown) == width_of(stack, shown) { setters_of(child, shown) } else { [] }
+}
+
+// The width that a component would need if one piece of content had another width, wherever it
+// appears.
+pub spec fn width_if(component: Component, shown: Arrangement, changed: Content, to: Int) -> Int {
+  widths = component.children.map(child => width_if(child, shown, changed, to))
+  match component.kind {
+    :content(content) => if content == changed { to } else { content.min_width }
+    :row(gap) => side_by_side(widths, gap)
+    :stack => largest(widths)
+    :choice(_, _) => if pick_in(shown, component) is some(pick) { widths[pick] } else { 0 }
   }
 }
