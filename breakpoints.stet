@@ -18,7 +18,7 @@ import ./terms/arrangements { is_complete, is_on_screen, setters_of, width_of }
 import ./terms/layouts { offers }
 import ./terms/plans { is_plan_of, plan_offers }
 import ./terms/selections { is_selection_for, selected_width, shows, shows_at }
-import ./terms/taking_back { is_sparing_of }
+import ./terms/sparing_ranges { is_sparing_of }
 import ./terms/tiling { are_ranges_of, is_tiling }
 import ./terms/validity { has_clear_names, has_problem, is_valid }
 

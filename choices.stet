@@ -77,30 +77,6 @@ fn holds_a_choice(component: Component) -> Bool {
   component.kind is :choice(_, _) or component.children.any(child => holds_a_choice(child))
 }
 
-// Returns the alternative to try when the one at `given_up` is up for taking back. If that's plain,
-// it's the narrowest of the plain ones in `richest..=given_up`, and the richest if several tie.
-pub fn Choice.stand_in(self, richest: Size, given_up: Size) -> Size {
-  proved require richest <= given_up < @plain_widths.size
-  claim richest <= result <= given_up
-  claim if @plain_widths[given_up] is none {
-    result == given_up
-  } else {
-    @plain_widths[result] is some(narrowest) and every at in richest..=given_up {
-      if @plain_widths[at] is some(width) { narrowest <= width }
-    }
-  }
-
-  var narrowest = @plain_widths[given_up] else return given_up
-  var best = given_up
-  for at in reverse richest..given_up {
-    invariant richest <= best <= given_up and @plain_widths[best] == narrowest
-
-    if @plain_widths[at] is some(width) and width <= narrowest { (best, narrowest) = (at, width) }
-  }
-
-  best
-}
-
 pub fn number_of(choices: Choices, name: Str) -> Size {
   choices.position(name) else panic("every choice has a number")
 }

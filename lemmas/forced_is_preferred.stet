@@ -5,34 +5,36 @@ import ../breakpoints { Table }
 import ../choices { Choices, Picks }
 import ../component { Component }
 import ../rules/sparing_tables { shows_its_picks }
-import ../sparing { Concession }
+import ../search { Search }
 import ../staircase { Width }
 import ../terms/arrangements { Arrangement, is_complete, pick_in, width_of }
 import ../terms/layouts { contains, has_choice, is_flat, is_named, is_plain }
 import ../terms/picks { have_plain_widths, pick_for }
 import ../terms/preference { concedes, position_in, prefers }
+import ../terms/searches { are_forced_from, is_rival }
 import ../terms/selections { sparing_pick }
-import ../terms/taking_back { are_concessions_of, is_on_course, is_rival, makes }
+import ../terms/turns { are_concessions_of, makes }
 import ../terms/validity { has_clear_names }
 import ./what_is_shown { draws_all_the_picks }
 
 // If each concession that's made is forced, the order prefers no other arrangement that fits.
 pub proof fn no_rival_is_preferred(
-  layout: Component,
+  search: Search,
   order: [Text],
-  choices: Choices,
-  concessions: [Concession],
-  above: Picks,
   picks: Picks,
-  top: Int,
   shown: Arrangement,
   rival: Arrangement,
 ) {
+  spec layout = search.layout
+  spec choices = search.choices
+  spec concessions = search.concessions
+  spec above = search.above
+
   require is_flat(layout), has_clear_names(layout), have_plain_widths(choices, layout)
   require every name, _ in choices { has_choice(layout, name) }
   require are_concessions_of(concessions, order, choices), above.size == picks.size == choices.size
-  require is_on_course(layout, choices, concessions, above, picks, top, 0)
-  require width_of(layout, rival) <= top
+  require are_forced_from(search, picks, 0)
+  require width_of(layout, rival) <= search.top
   require every part: Component {
     if contains(layout, part) and part.kind is :choice(name, _) {
       pick_in(shown, part) == pick_for(choices, picks, name)
@@ -71,9 +73,7 @@ pub proof fn no_rival_is_preferred(
   }
 
   prove every at in 0..concessions.size {
-    if makes(picks, concessions[at]) {
-      not is_rival(choices, concessions, above, picks, at, others)
-    }
+    if makes(picks, concessions[at]) { not is_rival(search, picks, at, others) }
   }
 }
 

@@ -1,20 +1,37 @@
 // Shows that the ordinary table's picks are a sound start for a sparing range.
 
-import ../choices { Choice, Choices, Picks }
+import ../choices { Choice, Choices }
 import ../component { Component }
+import ../concessions { Concession }
 import ../plan { Plan }
-import ../sparing { Concession }
+import ../search { Search }
 import ../staircase { Stage, Staircase }
 import ../terms/layouts { contains, has_choice, is_named, is_plain }
 import ../terms/picks {
-  are_choices_of, are_picks_for, is_no_poorer, is_no_wider, is_planned_as, picks_at_stage,
-  width_with,
+  are_all_plain, are_choices_of, are_picks_for, is_no_poorer, is_no_wider, is_planned_as,
+  picks_at_stage, width_with,
 }
-import ../terms/plans { is_best_pick, is_plan_of, shown_width, widths_at }
-import ../terms/taking_back { are_all_plain, are_concessions_of, is_on_course, is_open, makes }
+import ../terms/plans { is_best_pick, is_plan_of, shown_width, stage_for, widths_at }
+import ../terms/searches { are_forced_from, is_candidate, is_made_for, is_open }
+import ../terms/turns { are_concessions_of, makes }
 import ../terms/validity { is_valid }
 import ../terms/widths { richest_width }
 import ./copies_agree { all_copies_agree }
+
+pub proof fn ordinary_picks_are_a_start(search: Search, plan: Plan, order: [Text]) {
+  spec stage = stage_for(plan, search.top)
+  spec picks = picks_at_stage(search.choices, stage)
+
+  require is_made_for(plan, search.layout, order, search.choices, search.concessions)
+  require plan.stairs.last().width <= search.top, is_no_poorer(search.above, picks)
+
+  claim is_candidate(search, picks) and are_forced_from(search, picks, search.concessions.size)
+
+  prove stage <= order.size
+  ordinary_width(plan, search.layout, order, search.choices, stage)
+  turns_have_come(search.layout, order, search.choices, stage)
+  ordinary_picks_leave_room(search, order, stage)
+}
 
 // The ordinary table's picks need just the width that its plan says.
 pub proof fn ordinary_width(
@@ -55,7 +72,7 @@ pub proof fn planned_in_turn(part: Component, order: [Text], stairs: Staircase, 
 }
 
 // The order has an entry for each alternative that the ordinary table has given up.
-pub proof fn turns_have_come(layout: Component, order: [Text], choices: Choices, stage: Stage) {
+proof fn turns_have_come(layout: Component, order: [Text], choices: Choices, stage: Stage) {
   require are_choices_of(choices, layout, order), stage <= order.size
   require every name, _ in choices { has_choice(layout, name) }
   claim every entry in choices.entry_list() {
@@ -67,21 +84,18 @@ pub proof fn turns_have_come(layout: Component, order: [Text], choices: Choices,
   }
 }
 
-pub proof fn ordinary_picks_are_on_course(
-  layout: Component,
-  order: [Text],
-  choices: Choices,
-  concessions: [Concession],
-  above: Picks,
-  top: Int,
-  stage: Stage,
-) {
+// Before step 2 has tried anything, the ordinary picks leave as much room as any rival could.
+proof fn ordinary_picks_leave_room(search: Search, order: [Text], stage: Stage) {
+  spec layout = search.layout
+  spec choices = search.choices
+  spec concessions = search.concessions
+
   require is_valid(layout, order), are_choices_of(choices, layout, order), stage <= order.size
   require every name, _ in choices { has_choice(layout, name) }
   require are_concessions_of(concessions, order, choices), order.size <= Size.max_items()
 
   spec picks = picks_at_stage(choices, stage)
-  claim is_on_course(layout, choices, concessions, above, picks, top, concessions.size)
+  claim are_forced_from(search, picks, concessions.size)
 
   if not are_all_plain(choices) { return }
   prove every name, choice in choices { is_narrowest_in_turn(choice, name, order, stage) } by {
@@ -98,7 +112,7 @@ pub proof fn ordinary_picks_are_on_course(
   prove every at in 0..stage {
     every number, entry in choices.entry_list() {
       every pick: Size {
-        if is_open(choices, concessions, above, picks, at, number, pick) {
+        if is_open(search, picks, at, number, pick) {
           is_no_wider(entry.value, picks[number], pick)
         }
       }

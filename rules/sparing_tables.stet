@@ -14,8 +14,9 @@ import ../terms/layouts { contains, is_flat }
 import ../terms/picks { is_no_poorer, picks_at_stage }
 import ../terms/plans { is_plan_of, stage_for }
 import ../terms/preference { prefers }
+import ../terms/searches { are_forced_from, needs_every_change }
 import ../terms/selections { sparing_pick }
-import ../terms/taking_back { is_on_course, needs_every_change, top_stage }
+import ../terms/sparing_ranges { top_stage }
 
 spec fn are_both_kinds(sparing: Table, ordinary: Table) -> Bool {
   sparing.spared is not none
@@ -120,7 +121,7 @@ pub proof fn every_change_is_needed(
   at = own.position_for(top)
   prove at == own.position_for(top + 1) + 1 and own.widths[at - 1] == top + 1
   picks = own.picks_by_range[at]
-  prove needs_every_change(table.layout, own.choices, own.picks_by_range[at - 1], picks, top)
+  prove needs_every_change(own.search_below(at - 1), picks)
   draws_all_the_picks(put_back, table.layout, own.choices, picks.with_item_at(number, richer))
 }
 
@@ -148,11 +149,9 @@ pub proof fn the_order_gets_its_way(
   own = table.spared else return
   at = own.position_for(top)
   prove at == own.position_for(top + 1) + 1 and own.widths[at - 1] == top + 1
-  (above, picks) = (own.picks_by_range[at - 1], own.picks_by_range[at])
-  prove is_on_course(table.layout, own.choices, own.concessions, above, picks, top, 0)
+  (search, picks) = (own.search_below(at - 1), own.picks_by_range[at])
+  prove are_forced_from(search, picks, 0)
   shows_all_its_picks(table, top, shown)
   shows_all_its_picks(table, top + 1, wider)
-  no_rival_is_preferred(
-    table.layout, table.order, own.choices, own.concessions, above, picks, top, shown, rival,
-  )
+  no_rival_is_preferred(search, table.order, picks, shown, rival)
 }

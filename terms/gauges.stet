@@ -70,3 +70,9 @@ pub spec fn reach_every_copy(routes: [Route], component: Component, name: Text) 
       }
     }
 }
+
+// There's a list of routes for each choice, by its number.
+pub spec fn are_routes_for(routes: [List<Route>], layout: Component, choices: Choices) -> Bool {
+  routes.size == choices.size
+    and every number, own in routes { reach_every_copy(own, layout, choices.key_at(number)) }
+}

@@ -93,3 +93,10 @@ pub spec fn is_no_wider(choice: Choice, pick: Size, other: Size) -> Bool {
     and choice.plain_widths[other] is some(most)
     and width <= most
 }
+
+// No alternative of any choice holds a choice.
+pub spec fn are_all_plain(choices: Choices) -> Bool {
+  every number in 0..choices.size {
+    every width in choices.value_at(number).plain_widths { width is not none }
+  }
+}
