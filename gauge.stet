@@ -89,7 +89,7 @@ pub fn Gauge.set_pick(
       picks,
     )
     after = @children[route.at].width
-    if not uses_shortcut { continue }
+    if after == before or not uses_shortcut { continue }
 
     proof resizing_adds_up(component.kind, @width, widths, route.at, after)
     if resized(component.kind, @width, before, after) is some(width) {

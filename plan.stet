@@ -125,16 +125,22 @@ fn stack_stairs(children: [Plan], last_stage: Stage) -> Staircase {
     result.at(stage).width == largest(widths_at(children, stage))
   }
 
-  var stairs = Staircase.new(stack_width(children, child => child.width_at(0)))
+  var stairs = Staircase.new(stack_width_at(children, 0))
   for stage in 1..last_stage + 1 {
     invariant stairs.last().stage < stage and stairs.last().pick == 0
     invariant every done in 0..stage { stairs.at(done).width == largest(widths_at(children, done)) }
 
     proof never_widens(children, 0, stage - 1, stage)
-    stairs.descend(Step { stage, width: stack_width(children, child => child.width_at(stage)) })
+    stairs.descend(Step { stage, width: stack_width_at(children, stage) })
   }
 
   stairs
+}
+
+fn stack_width_at(children: [Plan], stage: Stage) -> Width {
+  claim result == largest(widths_at(children, stage))
+
+  stack_width(children, child => child.width_at(stage))
 }
 
 fn choice_stairs(name: Str, alternatives: [Plan], order: [Text]) -> Staircase {
