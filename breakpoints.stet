@@ -7,7 +7,7 @@ import ./component as tree
 import ./lemmas/what_is_shown {
   draws_the_selection, every_pick_exists, one_form_for_a_name, same_offers, same_on_screen,
 }
-import ./lookups { Selection }
+import ./lookups { Selection, add_all_alternatives }
 import ./names
 import ./plan { Plan }
 import ./problem
@@ -256,7 +256,7 @@ pub fn Table.unused(self) -> List<(Text, Text)> {
   }
 
   var all = Set<(Text, Text)>(), used = Set<(Text, Text)>()
-  @plan.add_all_alternatives(edit all)
+  add_all_alternatives(@plan, edit all)
   for at, range in @ranges {
     invariant every named: (Text, Text) {
       used.has(named)
@@ -278,8 +278,7 @@ pub fn Table.unused(self) -> List<(Text, Text)> {
   all.difference(used).keys()
 }
 
-// Returns what to show at a width. This is the one place where reading depends on the kind of
-// table.
+// Returns what to show at a width. No other lookup asks what kind of table this is.
 internal fn Table.selection_at(self, width: Width) -> Selection {
   claim is_selection_for(result, @plan, @layout, @order)
   claim selected_width(result, @plan, @layout) == @range_at(width).needed_width

@@ -1,4 +1,4 @@
-// Reads an arrangement out of a plan, in the same way for both kinds of table.
+// The walks behind `alternatives_at`, `responsible_at` and `unused`, for both kinds of table.
 
 import ./choices { Picks, number_of }
 import ./component { Component, Content }
@@ -9,7 +9,7 @@ import ./sparing { Sparing }
 import ./staircase { Stage }
 import ./terms/arrangements { Arrangement, setters_if_widest, setters_of }
 import ./terms/gauges { has_shape_of, measures }
-import ./terms/plans { setters_at }
+import ./terms/plans { plan_offers, setters_at }
 import ./terms/selections {
   has_every_pick, is_selection_for, lists_all_shown, selected_width, shows,
 }
@@ -164,5 +164,24 @@ fn add_from_gauge(gauge: Gauge, component: Component, edit found: List<Content>)
     }
     :choice(_, _) =>
       add_from_gauge(gauge.children[gauge.pick], component.children[gauge.pick], edit found)
+  }
+}
+
+// Records the name of every alternative beside that of its choice, in reading order.
+pub fn add_all_alternatives(plan: Plan, edit all: Set<(Text, Text)>) {
+  claim every named: (Text, Text) {
+    all.has(named) == ((old all).has(named) or plan_offers(plan, named.0, named.1))
+  }
+
+  for at, child in plan.children {
+    invariant every named: (Text, Text) {
+      all.has(named)
+        == ((old all).has(named)
+          or (plan.kind is :choice(own, forms) and own == named.0 and forms[..at].has(named.1))
+          or any done in plan.children[..at] { plan_offers(done, named.0, named.1) })
+    }
+
+    if plan.kind is :choice(name, alternative_names) { all.add((name, alternative_names[at])) }
+    add_all_alternatives(child, edit all)
   }
 }

@@ -7,8 +7,7 @@ import ./problem { Miscount, Problem }
 import ./staircase { Stage, Staircase, Step, Width }
 import ./terms/layouts { contains, suits }
 import ./terms/plans {
-  is_best_pick, is_dead_end, is_plan_of, keeps_to_order, plan_offers, shown_width, takes_its_turns,
-  widths_at,
+  is_best_pick, is_dead_end, is_plan_of, keeps_to_order, shown_width, takes_its_turns, widths_at,
 }
 import ./terms/validity { can_be_planned, is_at_fault }
 import ./terms/widths { largest, least_width, richest_width, side_by_side, smallest }
@@ -257,23 +256,4 @@ fn first_narrowest(alternatives: [Plan], first: Size, last: Size, stage: Stage) 
   }
 
   best
-}
-
-// Records the name of every alternative beside that of its choice, in reading order.
-pub fn Plan.add_all_alternatives(self, edit all: Set<(Text, Text)>) {
-  claim every named: (Text, Text) {
-    all.has(named) == ((old all).has(named) or plan_offers(self, named.0, named.1))
-  }
-
-  for at, child in @children {
-    invariant every named: (Text, Text) {
-      all.has(named)
-        == ((old all).has(named)
-          or (@kind is :choice(own, forms) and own == named.0 and forms[..at].has(named.1))
-          or any done in @children[..at] { plan_offers(done, named.0, named.1) })
-    }
-
-    if @kind is :choice(name, alternative_names) { all.add((name, alternative_names[at])) }
-    child.add_all_alternatives(edit all)
-  }
 }

@@ -111,8 +111,8 @@ pub proof fn shows_its_selection(table: Table, choice: Component, width: Width) 
   )
 }
 
-// An arrangement that lists all that a selection shows draws just that: it has the same choices on
-// screen, and the same width.
+// An arrangement that lists all that a selection shows gives each choice on screen an alternative,
+// and has the selection's width.
 pub proof fn draws_the_selection(
   shown: Arrangement,
   selection: Selection,
@@ -141,6 +141,7 @@ pub proof fn draws_the_selection(
   }
 }
 
+// It has the same choices on screen.
 pub proof fn same_on_screen(
   shown: Arrangement,
   selection: Selection,

@@ -14,6 +14,7 @@ pub proof fn the_order_stops_when_it_fits(table: Table, width: Width) {
   require table.spared is none
 
   spec stage = stage_for(table.plan, width)
+  claim table.selection_at(width) is :planned(shown) and shown == stage
   claim stage <= table.order.size
     and stage == stage_for(table.plan, table.range_at(width).min_width)
   claim table.range_at(width).needed_width == shown_width(table.plan, stage)
