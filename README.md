@@ -1,7 +1,14 @@
 # breakpoints
-Works out the exact widths at which a layout has to switch arrangements, from the widths of its content. Describe nested rows, stacks and choices, and say what to give up first. You get a table of width ranges, with what to show in each and which content sets each threshold. When a translation makes a button longer, measure it and make the table again.
+This package works out the exact widths at which a layout has to change, from the widths of its content. You describe nested rows, stacks and choices, and say what to give up first. You get a table of width ranges, with what to show in each and which content sets each breakpoint. When a translation makes a button longer, you measure it and make the table again.
 
 Add it to a Stet project with `stet add PATH/TO/THIS/FOLDER ui/breakpoints`.
+
+## A first table
+- A **choice** is a part that has several **alternatives**, such as a full menu or an icon. You list them from the richest to the poorest.
+- A **concession** gives up one alternative, so that its choice can go on to the next. The **order** lists the concessions, starting with the one that you mind least. An alternative's **turn** comes once the order has given up all the richer ones.
+- An **arrangement** says which alternative each choice on screen shows.
+- A **range** is a run of widths that share one arrangement. Its **top width** is the greatest of them, and the widest range has none.
+- A range **overflows** if no arrangement fits it. It then has the same arrangement as the range just above it.
 
 ```stet
 import ui/breakpoints { Table, alternative, choice, content, row }
@@ -34,137 +41,130 @@ from 510: menu=full search=hidden (logo, links)
 from 150: menu=icon search=hidden (logo, menu icon)
 from 0: overflows (logo, menu icon)
 ```
-demo/main.stet does the same for a shop's page in English and in German, with both kinds of table. Run it with `stet run demo/main.stet`.
+For a shop's page in English and in German, run `stet run demo/main.stet`.
 
-## Describing a layout
-Widths are whole numbers from 0 up, in any unit. Round measurements up. A negative width is the caller's bug, and panics, so check a number from outside with `Width.of(n)`.
+## Making a table
+Widths are whole numbers from 0 up, in any unit, so round your measurements up. A negative width panics, so check a number from outside with `Width.of(n)`.
 
-| Call | What it is |
+| Call | What it makes |
 |-|-|
-| `content(name, min_width)` | Something that can't get narrower. Describe padding as content too. |
-| `row(children, gap: 0)` | Side by side. A child whose width is 0, such as `row([])`, is absent and gets no gap. |
-| `stack(children)` | One above another, and as wide as the widest. |
-| `choice(name, [alternative(name, component), …])` | One of its alternatives, listed from the richest to the poorest. A choice can be used in several places, and shows the same alternative in all of them. |
-| `Table(layout, order)` | The ordinary table. Each entry of `order` names a choice and lets it go on to its next alternative, so a choice with three alternatives is named twice. |
-| `Table.sparing(layout, order)` | A table that gives up only what's in the way. See below. |
-
-In the ordinary table, the order is followed just until the layout fits. A concession that narrows its choice but not the whole layout is made at the next breakpoint, if there is one.
-
-A choice passes over an alternative that's no narrower than the one it's showing, and over one that would keep it from reaching its narrowest form later. It does so even if something else keeps the page too wide to need that form, so a later entry of your order may be used in its place. `unused()` lists the alternatives that are never shown.
+| `content(name, min_width)` | This is something that can't get narrower. Describe padding as content too. |
+| `row(children, gap: 0)` | The children go side by side. One whose width is 0 is absent, and gets no gap. |
+| `stack(children)` | The children go one above another, so it's as wide as the widest. |
+| `choice(name, [alternative(name, component), …])` | It shows one alternative. You can use it in several places, and the copies switch together. |
+| `Table(layout, order)` | This is an ordinary table. Each entry of `order` names a choice, so a choice with three alternatives is named twice. |
+| `Table.sparing(layout, order)` | This is a sparing table, for the same kind of order. |
 
 Both kinds fail with a `Problem` if a choice is empty, a name is unknown or means two things, the order names a choice the wrong number of times, or a row's width doesn't fit in an Int.
 
-## Ordinary or sparing
-Say that a page is a stack of a header, a body and a footer, and that the body is last in your order. When the body stops fitting, the ordinary table gives up everything before it too. A sparing table changes just the body, and keeps the menu and the footer for as long as they fit.
+**An ordinary table** follows your order just until the layout fits. Use it if the order is a rule, such as "never shorten the body while the menu is still full". It tends to switch at fewer widths, and is much quicker to make for thousands of choices.
 
-- **Use a sparing table** if the parts of your layout are independent, as a page's usually are, and you want to show as much as fits. Your order then settles what goes when there's more than one way to fit. But where one choice is inside another, your order may not get its way.
-- **Use the ordinary table** if the order is a rule, such as "never shorten the body while the menu is still full". It also tends to switch at fewer widths, and is much quicker to make for thousands of choices.
+A concession that narrows its choice but not the whole layout waits for the next breakpoint, if there is one. A choice passes over an alternative for as long as it's no narrower than the one that's showing. It also passes over one that would keep it from reaching its narrowest form later, even if the page never needs that form, so a later concession may be made in its place.
 
-Both have the same first range. Each later range of a sparing table starts from the ordinary table's picks at its top width. It goes through the order from last to first, and takes back each concession that the layout fits without, unless the range above had made it too. It goes straight to a richer alternative that's no wider, if neither holds a choice, so a "short" label that's longer in translation takes no room from anything else. It repeats that until nothing more comes back. NOTES.md has the exact steps.
+**A sparing table** gives up only what's in the way. Say that a page stacks a header, a body and a footer, and that the body is last in your order. When the body stops fitting, an ordinary table gives up everything before it too, but a sparing table changes just the body. Use it if the parts of your layout are independent, and you want to show as much as fits.
 
-If no choice is inside another, that finds the arrangement that your order prefers, among all that fit the top width and have no choice richer than in the range above. Of two arrangements, your order prefers the one that does without the latest concession that only one of them makes. Where one choice is inside another, there may be a richer arrangement, or one that your order prefers, that it doesn't find, since choices are taken back one at a time.
+If several arrangements fit and bring nothing back from a wider range, it takes the one that your order prefers. That's the one that does without the latest concession on which they differ. But it takes concessions back one at a time, by the steps in NOTES.md. So where one choice is inside another, it may miss a richer arrangement, or one that your order prefers.
 
-Where nothing fits, it goes on showing its last arrangement that did. So `unused()` also lists the concessions that are never needed.
-
-## Reading the table
-Both kinds are read in the same ways, and each describes its own arrangements.
-
+## Reading a table
 | Call | What it gives |
 |-|-|
-| `ranges` | Each range's `min_width`, `max_width`, `needed_width` and `overflows`, widest first. Both ends are included, and the first has no `max_width`. A range's `has(width)` says whether a width is in it. |
-| `range_at(width)` | The range that a width is in. |
-| `range_to_show(showing, width, margin)` | The range to show next, without flicker. See below. |
-| `alternatives_at(width)` | The alternative that each choice on screen shows. Where nothing fits, it's the narrowest arrangement. |
-| `responsible_at(width)` | The content that sets that range's `needed_width`: all of a row, and the widest of a stack. |
-| `unused()` | The alternatives that no width shows, such as a "short" label that's longer in translation. |
+| `ranges` | It lists each range's `min_width`, `max_width`, `needed_width` and `overflows`, widest first. Both ends are included, and `range.has(width)` tests a width. |
+| `range_at(width)` | It finds the range that a width is in. |
+| `alternatives_at(width)` | It gives the arrangement, as a map from each choice's name to its alternative's. |
+| `responsible_at(width)` | It lists the content that sets the range's `needed_width`, in reading order and once for each place. That's all of a row, and the widest of a stack. |
+| `unused()` | It lists the alternatives that no width shows, such as a "short" label that's longer in translation. |
 
 ### Stopping the flicker at a breakpoint
-A width that wobbles, as when a scrollbar comes and goes, can cross a breakpoint again and again. Pass `range_to_show` the range that you're showing, and read its answer at its lowest width. With the header above:
+A width that wobbles, as when a scrollbar comes and goes, can cross a breakpoint again and again. To hold still, pass `range_to_show` the range that you're showing and a margin, and read its answer at its lowest width.
 
 ```stet
-var showing = table.range_at(712)
-for width in [727, 712, 735, 736, 719] {
-  showing = table.range_to_show(showing, width, margin: 16)
-  shown = table.alternatives_at(showing.min_width)
-  Console.print("{width}: {shown["search"]}")  // It's "field" at 736, and otherwise "hidden".
+import ui/breakpoints { Table, alternative, choice, content, row }
+
+fn main() {
+  search = choice("search", [
+    alternative("field", content("search field", 200)),
+    alternative("hidden", row([])),
+  ])
+
+  // The field fits from 720 up.
+  table = Table(row([content("links", 510), search], gap: 10), order: ["search"])
+
+  var showing = table.range_at(712)
+  for width in [727, 712, 735, 736, 719] {
+    showing = table.range_to_show(showing, width, margin: 16)
+    shown = table.alternatives_at(showing.min_width)
+    Console.print("{width}: {shown["search"]}")
+  }
 }
 ```
-It keeps your range at its own widths, and up to `margin` above them. Otherwise, or if this table has no range just like yours, it gives the range that the width is in. The margin only delays widening: an arrangement that stops fitting is left at once.
+```text
+727: hidden
+712: hidden
+735: hidden
+736: field
+719: hidden
+```
+It keeps your range at its own widths, and up to the margin above them. Otherwise, or if this table has no range just like yours, it gives the range that the width is in. So the margin only delays widening, and an arrangement that stops fitting is left at once.
 
-If you pass this table's overflowing range, it answers as if you had passed the range just above it, which has the same arrangement. So the answer can be a third range, besides yours and the one that the width is in. A wobble that dips into the overflow doesn't swap the alternatives back and forth, but `overflows` still comes and goes with the width.
-
-## What it costs
-Making an ordinary table, and `unused`, take time in proportion to the number of components times the length of the order. For a row of 3,000 choices, each takes under half a second. For 30,000, making it takes 6 to 15 s, and `unused` about 45 s. `range_at` is a binary search, `range_to_show` is three, and the other lookups walk what's on screen.
-
-A sparing table for a row or a stack of 300 choices, with up to four alternatives each, takes under two seconds to make. That covers up to 20 pieces of plain content for each choice, and a choice with a copy in every row. It's for a native build, as are all the times here. Other builds, such as JavaScript, can be slower.
-
-It makes the ordinary table first. Then, for each of its ranges, it measures the layout once and tries each concession that it could take back, in one round or more. A try goes straight to that choice's copies, and adjusts the rows and stacks around them. So the time can grow with the square of the length of the order, times the depth of the nesting.
-
-| Layout | Alternatives for each choice | Ordinary | Sparing |
-|-|-|-|-|
-| A row of 300 choices | 2 | 0.002 s | 0.01 s |
-| A stack of 300 | 2 | 0.002 s | 0.01 s |
-| A stack of 300 | 4 | 0.005 s | 0.04 s |
-| A stack of 300, with 20 paragraphs after each | 4 | 0.03 s | 0.2 s |
-| A stack of 300 rows, each with 20 pieces and a shared choice | 4 | 0.03 s | 0.2 s |
-| A stack of 300 | 10 | 0.02 s | 0.3 s |
-| 300 stacks, each inside the next | 2 | 0.002 s | 0.2 s |
-| 300 stacks, each inside the next | 4 | 0.006 s | 1.1 s |
-| A stack of 1,000 | 2 | 0.02 s | 0.1 s |
-| A stack of 3,000 | 2 | 0.1 s | 1.2 s |
-
-The stacks have the worst order, with the widest choice last, and times vary twofold from day to day. Copies of a choice inside other choices can take longer than the two seconds. They can add rounds, if each frees the next, and a try that narrows a stack's widest child has to go over all the others.
-
-A sparing table also keeps a copy of the layout, and a number for each choice in each range, which is about 70 MB for 3,000 choices. While it's being made, it needs 32 bytes for each level that each choice is nested in, which was 280 MB for 3,000 choices in 6,000 levels. Its `responsible_at` measures the whole layout, on screen or not, which takes about a millisecond for 300 choices.
-
-Deep nesting can run out of memory or stack. In a native build:
-- Every copy of a component counts, so a choice between a row and a stack of the same parts doubles them. Ten such choices, each inside the last, are instant, and twenty took 1.8 GB.
-- 10,000 nested rows with a choice in each took 1.6 GB, which grows with the square of the depth.
-- With no choices, 100,000 levels worked, and a million panicked.
+It treats this table's overflowing range as the range just above it, which can therefore be the answer. A wobble that dips into the overflow doesn't swap the alternatives, but `overflows` still comes and goes.
 
 ## What's proved
-Both kinds of table accept every layout and order that has none of the problems under "Describing a layout". They refuse any other, both with the same problem, and it's one that the layout or order really has. The calls that describe a layout keep just what they're given.
+Both kinds accept every layout and order that has none of the problems above. They refuse any other, both with the same problem, which it really has. The calls that describe a layout keep just what they're given. Making and reading a table always end, and don't panic unless memory or the stack runs out.
 
-For every table of either kind, at every width:
+For either kind, at every width:
 - The width is in exactly one range, and `range_at` finds it.
 - `alternatives_at` gives each choice on screen one of its alternatives, and lists nothing else. Copies of a choice agree, and one arrangement serves a whole range.
-- Drawn that way, the layout needs just the range's `needed_width`. It fits, or else the range is marked as overflowing, and it's marked only when no combination of alternatives fits.
+- That arrangement needs just the range's `needed_width`. It fits unless the range overflows, and then no arrangement would.
 - At a narrower width, no choice shows a richer alternative, even if it was off screen in between.
-- Each breakpoint is where the wider arrangement stops fitting, and below it is a narrower arrangement or the overflow. So a concession that saves no width has no breakpoint of its own.
-- `responsible_at` gives all of a row and the widest of a stack, in reading order and once for each place. Making any of that content wider would widen the arrangement, and making any other piece narrower wouldn't change its width.
+- Each breakpoint is where the wider arrangement stops fitting, and below it is a narrower arrangement or the overflow.
+- `responsible_at` lists just what's described above. Widening any of that content would widen the arrangement, and narrowing any other wouldn't change its width.
 - `unused` lists each alternative that no width shows, once, and no others.
 
 For an ordinary table:
-- Nothing is given up before its turn.
-- After each entry of the order, every choice takes the narrowest alternative whose turn has come, and the richest if several tie. But it never goes back, and it passes over one that would keep it from reaching its narrowest form, even if that one would have fitted.
+- After each entry of the order, every choice takes the narrowest alternative whose turn has come, and the richest if several tie. But it never goes back, or takes one that would keep it from its narrowest form.
 - With choices picking that way, the order is followed no further than the width demands, and each entry that narrows the whole layout gets a breakpoint.
 
 For a sparing table:
-- At each breakpoint, every change is needed. If any one choice that changed were put back to what it had in the range above, or to an alternative in between, the layout wouldn't fit the new range's top width.
-- No choice, on screen or off, has a poorer alternative than the ordinary table picks at that width. So nothing is given up before its turn, or further down the order than the width demands.
-- It has the ordinary table's first range, and overflows at just the same widths.
-- If no choice is inside another, each range below the first, unless it overflows, shows the arrangement that your order prefers, among all that fit its top width and have no choice richer than in the range above.
+- It has the ordinary table's first range, and overflows at the same widths. No choice, on screen or off, is ever poorer than in the ordinary table.
+- Every change is needed. If any one choice were put back to what it had in the range above, or to an alternative in between, the layout wouldn't fit the range's top width.
+- If no choice is inside another, each later range that doesn't overflow shows the arrangement that your order prefers, among all that fit its top width and have no choice richer than in the range above.
 
-For `range_to_show`, on either kind and with any margin:
-- It takes this table's overflowing range for the one just above it. It then keeps your range if that's one of this table's, and the width is in it or at most the margin above it. Otherwise it gives the range that the width is in.
-- With a margin of 0, it always gives the range that the width is in.
-- Asking again with the answer changes nothing.
-- The answer's arrangement fits the width that you passed, unless nothing would. Just then, it's marked as overflowing.
+For `range_to_show`:
+- It answers as described above, and with a margin of 0 it gives the range that the width is in. Asking again with the answer changes nothing.
+- The answer fits the width unless nothing would, and just then it's marked as overflowing.
+- If you pass each answer to the next call, with the same margin, narrowing never leads to a wider range. A wobble that's no greater than the margin stops changing the alternatives once it has come down to its lower width. If the layout fits there, the range stops changing too.
 
-And if you pass each answer to the next lookup, with the same margin:
-- Narrowing never leads to a wider range.
-- If the width wobbles between two values that are at most the margin apart, the alternatives shown stop changing once it has come down to the lower one, even if nothing fits there. If the layout fits there, the range stops changing too.
-
-Making and reading either kind always end, and don't panic unless memory or the stack runs out.
-
-### Where the proofs stop
-- They take your widths as given, and measure rows and stacks as the table of calls above says. They can't tell whether your renderer does the same.
-- The rule for `responsible_at` is about one arrangement. After a piece of content changes, a new table may choose other arrangements.
+These claims are in breakpoints.stet and rules/. They have four limits:
+- They can't tell whether your renderer measures rows and stacks as this package does.
+- The rule for `responsible_at` is about one arrangement. After a piece of content changes, a new table may choose another.
 - The rules on what's given up are about the range that a width is in. `range_to_show` can keep a concession for up to the margin longer.
-- Where one choice is inside another, several arrangements can meet the rules for a sparing table. It's only tested that it shows the one that the steps in NOTES.md give.
-- These are only tested too: the order of the entries in `alternatives_at` and `unused`, and the wording of a `Problem`. The times and sizes above were measured by hand.
 - That a width isn't negative is checked at run time, where you pass it.
 
-The main claims are in breakpoints.stet, proved.stet and sparing_rules.stet.
+## What's only tested
+- Where one choice is inside another, several arrangements can meet the rules for a sparing table. It's only tested that it shows the one that the steps in NOTES.md give.
+- The order of the entries in `alternatives_at` and `unused` is only tested, and so is the wording of a `Problem`.
+- Scripts check the two-second limit below, and run layouts of 3,000 choices. The other times and sizes were measured by hand.
 
-The tests also check the rules for both kinds on thousands of random layouts, against slow models and against every combination of alternatives. They check the refusals on random layouts that are often malformed, and run layouts of 3,000 choices through a built program. Two more check that sparing tables for rows and stacks of 300 choices take under two seconds, with and without plain content and a shared choice.
+The tests also check the rules and the refusals on thousands of random layouts, against slow models and against every combination of alternatives.
+
+## Time and memory
+These figures are for a native build, and vary twofold from day to day. Other builds, such as JavaScript, can be slower.
+
+Making an ordinary table, and `unused`, take time in proportion to the number of components times the length of the order. For a row of 3,000 choices, each takes under half a second. For 30,000, making it takes 6 to 15 s, and `unused` about 45 s. Finding a range is a binary search, and the other lookups walk what's on screen. The exception is a sparing table's `responsible_at`, which measures the whole layout, in about a millisecond for 300 choices.
+
+A sparing table for a row or a stack of 300 choices, with up to four alternatives each, takes under two seconds to make. That covers up to 20 pieces of plain content for each choice, and a choice with a copy in every row. Copies of a choice inside other choices can take longer. In general, the time can grow with the square of the order's length, times the depth of the nesting. These stacks have the worst order, with the widest choice last:
+
+| Layout | Alternatives for each choice | Ordinary | Sparing |
+|-|-|-|-|
+| A stack of 300 | 4 | 0.005 s | 0.04 s |
+| The same, with 20 paragraphs after each | 4 | 0.03 s | 0.2 s |
+| A stack of 300 | 10 | 0.02 s | 0.3 s |
+| 300 stacks, each inside the next | 4 | 0.006 s | 1.1 s |
+| A stack of 3,000 | 2 | 0.1 s | 1.2 s |
+
+A sparing table keeps a copy of the layout, and a number for each choice in each range, which is about 70 MB for 3,000 choices. While it's being made, it also needs 32 bytes for each level that each choice is nested in, which was 280 MB for 3,000 choices in 6,000 levels.
+
+Deep nesting can run out of memory or stack with either kind:
+- Every copy of a component counts, so a choice between a row and a stack of the same parts doubles them. Ten such choices, each inside the last, are instant, and twenty took 1.8 GB.
+- 10,000 nested rows with a choice in each took 1.6 GB, which grows with the square of the depth.
+- With no choices, 100,000 levels worked, and a million panicked.
