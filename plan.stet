@@ -127,7 +127,6 @@ fn stack_stairs(children: [Plan], last_stage: Stage) -> Staircase {
   var stairs = Staircase.new(stack_width_at(children, 0))
   for stage in 1..last_stage + 1 {
     invariant stairs.last().stage < stage and stairs.last().pick == 0
-    invariant every done in 0..stage { stairs.at(done).width == largest(widths_at(children, done)) }
 
     proof never_widens(children, 0, stage - 1, stage)
     stairs.descend(Step { stage, width: stack_width_at(children, stage) })

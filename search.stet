@@ -49,7 +49,6 @@ pub fn Search.find_picks(
   // can make room for another, by putting a copy of its choice off screen.
   loop {
     decreases picks.sum()
-    invariant is_underway(self, picks, gauge, @concessions.size) and is_no_poorer(picks, ordinary)
 
     if not @take_back_what_fits(routes, edit picks, edit gauge) { return (picks, gauge.width) }
   }

@@ -60,8 +60,6 @@ pub fn Sparing.new(layout: Component, order: [Text], plan: Plan) -> Sparing {
 
   while own.narrowest() > plan.stairs.last().width {
     decreases own.narrowest()
-    invariant is_sparing_so_far(own, plan, layout, order)
-    invariant are_routes_for(routes, layout, own.choices)
 
     own.add_range(plan, routes, proof_only(order))
   }

@@ -27,6 +27,7 @@ pub proof fn what_a_try_achieves(search: Search, picks: Picks, at: Size, pick: S
 
   richer_picks_exist(search.layout, search.choices, tried, picks)
   if fits(search, tried) {
+    // Taking a concession back never undoes the reason for a later one.
     what_was_forced_still_is(search, picks, at, pick)
   } else {
     a_failed_try_is_forced(search, picks, at, pick)

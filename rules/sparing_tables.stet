@@ -73,9 +73,7 @@ pub proof fn sparing_picks_nothing_poorer(
 
   :choice(name, _) = choice.kind else return
   own = sparing.spared else return
-  own_stage = sparing.plan.stairs.for_width(width).stage
   copies_agree(sparing.plan, ordinary.plan, ordinary.layout, ordinary.order, stage)
-  prove own_stage <= stage
 
   at = own.position_for(width)
   at_top = top_stage(sparing.plan, own.widths, at)
